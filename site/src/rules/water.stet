@@ -1,0 +1,107 @@
+// The water cycle. Water evaporates from warm ground, beads on the coolest glass, and runs back
+// down to the ground below it. It seeps sideways only slowly, so one side of the jar ends up damp
+// and the other dry.
+import ./climate { Climate }
+import ./dice { Dice }
+import ./layout { neighbors, pane_count, patch_count, spot_below }
+import ./units { Units, transfer }
+import ./world { World, capacity, same_matter }
+
+// Beads that have grown past this may run down their pane, and by twice this they're sure to.
+pub const heavy_beads = 120
+
+// In an hour, two neighbors even out one part in this many of their difference.
+const seepage = 70
+
+// Gravel gives its water back to soil whose moisture is below this.
+const wicking_moisture = 40
+
+pub fn cycle_water(edit world: World, climate: Climate, edit dice: Dice) {
+  claim same_matter(old world, world)
+
+  evaporate(edit world, climate)
+  clear_warm_glass(edit world, climate)
+  condense(edit world, climate)
+  run_down(edit world, edit dice)
+  seep(edit world)
+  drain(edit world)
+}
+
+// The most vapor that the jar's air can hold at this warmth.
+fn saturation(warmth: Int) -> Int { 200 + 3 * max(warmth, 0) }
+
+fn evaporate(edit world: World, climate: Climate) {
+  claim same_matter(old world, world)
+
+  vapor = world.air.vapor
+  for spot in 0..patch_count {
+    dryness = saturation(climate.warmth_at(spot)) - vapor
+    wanted = dryness * min(world.moisture_at(spot), 100) / 3000
+    transfer(edit world.patches[spot].water, edit world.air.vapor, wanted)
+  }
+}
+
+fn clear_warm_glass(edit world: World, climate: Climate) {
+  claim same_matter(old world, world)
+
+  vapor = world.air.vapor
+  for pane in 0..pane_count {
+    dryness = saturation(climate.glass_warmth(pane)) - vapor
+    transfer(edit world.beads[pane], edit world.air.vapor, dryness / pane_count)
+  }
+}
+
+// Each pane cools its share of the air, and takes the vapor that this can no longer hold.
+fn condense(edit world: World, climate: Climate) {
+  claim same_matter(old world, world)
+
+  vapor = world.air.vapor
+  for pane in 0..pane_count {
+    transfer(edit world.air.vapor, edit world.beads[pane], dew(vapor, climate.glass_warmth(pane)))
+  }
+}
+
+fn dew(vapor: Int, warmth: Int) -> Int { max(0, vapor - saturation(warmth)) / pane_count }
+
+pub proof fn cooler_glass_gets_at_least_as_much_dew(vapor: Units, cooler: i16, warmer: i16) {
+  require cooler <= warmer
+  claim dew(vapor, cooler) >= dew(vapor, warmer)
+}
+
+fn run_down(edit world: World, edit dice: Dice) {
+  claim same_matter(old world, world)
+
+  for pane in 0..pane_count {
+    beads = world.beads[pane]
+    if beads > heavy_beads + dice.below(heavy_beads) {
+      transfer(edit world.beads[pane], edit world.patches[spot_below(pane)].water, beads / 2)
+    }
+  }
+}
+
+fn seep(edit world: World) {
+  claim same_matter(old world, world)
+
+  for spot in 0..patch_count {
+    for other in neighbors(spot) {
+      flow = max(0, world.patches[spot].water - world.patches[other].water) / seepage
+      world.patches[spot].water -= flow
+      world.patches[other].water += flow
+    }
+  }
+}
+
+// Soil that's too wet drains into the gravel while that has room, and dry soil draws on it.
+fn drain(edit world: World) {
+  claim same_matter(old world, world)
+
+  for spot in 0..patch_count {
+    if world.moisture_at(spot) < wicking_moisture {
+      transfer(edit world.reservoir, edit world.patches[spot].water, 1)
+    } else {
+      excess = world.patches[spot].water - capacity(world.soil) * 9 / 10
+      room = world.reservoir_capacity() - world.reservoir
+      transfer(edit world.patches[spot].water, edit world.reservoir, min(excess / 8, room))
+    }
+  }
+}

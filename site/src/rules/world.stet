@@ -1,0 +1,91 @@
+// Everything that's inside the jar, and where its water and carbon are.
+import ./layout { Spot, pane_count, patch_count }
+import ./units { Units, transfer }
+
+pub const most_scoops = 4
+
+pub type Scoops = Int where 0 <= it <= most_scoops
+
+// A unit of carbon dioxide holds one unit of carbon and one of oxygen.
+pub data Air { vapor: Units, carbon_dioxide: Units, oxygen: Units }
+
+pub const room_air = Air { vapor: 300, carbon_dioxide: 3000, oxygen: 17_000 }
+
+// All but `water` are units of carbon. `litter` is fallen leaves, and `humus` is the soil's own.
+pub data Patch {
+  water: Units = 0,
+  humus: Units = 0,
+  litter: Units = 0,
+  mold: Units = 0,
+  moss: Units = 0,
+  fern: Units = 0,
+}
+
+pub type Species = springtail | snail
+
+// `body` is the animal's carbon, which it lives on between meals. `age` and `thirst` are in hours.
+pub data Animal {
+  id: Int,
+  species: Species,
+  spot: Spot,
+  body: Units,
+  age: Int = 0,
+  thirst: Int = 0,
+}
+
+// `beads` is the water on each pane, and `reservoir` is what has drained into the gravel.
+pub data World {
+  gravel: Scoops = 0,
+  soil: Scoops = 0,
+  air: Air = room_air,
+  beads: [Units; pane_count] = [0; pane_count],
+  reservoir: Units = 0,
+  patches: [Patch; patch_count] = [Patch {}; patch_count],
+  animals: List<Animal> = [],
+  next_id: Int = 0,
+}
+
+pub fn Patch.carbon(self) -> Int { @humus + @litter + @mold + @moss + @fern }
+
+pub fn World.water(self) -> Int {
+  @air.vapor
+    + @beads.sum(units => Int(units))
+    + @reservoir
+    + @patches.sum(patch => Int(patch.water))
+}
+
+pub fn World.carbon(self) -> Int {
+  @air.carbon_dioxide
+    + @patches.sum(patch => patch.carbon())
+    + @animals.sum(animal => Int(animal.body))
+}
+
+// This counts the oxygen that's bound in carbon dioxide too.
+pub fn Air.all_oxygen(self) -> Int { @oxygen + @carbon_dioxide }
+
+// Whether nothing has been gained or lost. Every natural process claims this.
+pub spec fn same_matter(before: World, after: World) -> Bool {
+  after.water() == before.water()
+    and after.carbon() == before.carbon()
+    and after.air.all_oxygen() == before.air.all_oxygen()
+}
+
+// Photosynthesis takes carbon from the air, and leaves oxygen.
+pub fn Air.feed(edit self, edit plant: Units, wanted: Int) {
+  @oxygen += transfer(edit @carbon_dioxide, edit plant, wanted)
+}
+
+// Breathing and rotting use up oxygen, and return carbon to the air.
+pub fn Air.burn(edit self, edit fuel: Units, wanted: Int) {
+  @oxygen -= transfer(edit fuel, edit @carbon_dioxide, min(wanted, @oxygen))
+}
+
+// How much water a patch of soil this deep holds before it starts to drain.
+pub fn capacity(soil: Scoops) -> Int { 400 + 300 * soil }
+
+// This is a percentage of what the soil can hold, so a patch that's over 100 is waterlogged.
+pub fn Patch.moisture(self, soil: Scoops) -> Int { @water * 100 / capacity(soil) }
+
+pub fn World.moisture_at(self, spot: Spot) -> Int { @patches[spot].moisture(@soil) }
+
+pub fn World.reservoir_capacity(self) -> Int { 6000 * @gravel }
