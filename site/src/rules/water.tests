@@ -1,10 +1,10 @@
 import ./climate { Setting }
+import ./helpers { ground_of }
 import ./layout { lean, spots }
+import ./world { Patch }
 
 fn wet_ground(moisture: Int, gravel: Int) -> World {
-  var world = World { gravel, soil: 2 }
-  for edit patch in world.patches { patch.water = moisture * 10 }
-  world
+  World { ..ground_of(Patch { water: moisture * 10 }), gravel }
 }
 
 fn after_days(take world: World, setting: Setting, days: Int) -> World {

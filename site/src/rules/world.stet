@@ -1,5 +1,5 @@
 // Everything that's inside the jar, and where its water and carbon are.
-import ./layout { Spot, pane_count, patch_count }
+import ./layout { Spot, neighbors, pane_count, patch_count }
 import ./units { Units, transfer }
 
 pub const most_scoops = 4
@@ -89,3 +89,7 @@ pub fn Patch.moisture(self, soil: Scoops) -> Int { @water * 100 / capacity(soil)
 pub fn World.moisture_at(self, spot: Spot) -> Int { @patches[spot].moisture(@soil) }
 
 pub fn World.reservoir_capacity(self) -> Int { 6000 * @gravel }
+
+pub fn World.ferns_beside(self, spot: Spot) -> Int {
+  neighbors(spot).count(other => @patches[other].fern > 0)
+}
