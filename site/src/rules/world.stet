@@ -1,5 +1,6 @@
 // Everything that's inside the jar, and where its water and carbon are.
 import ./layout { Spot, neighbors, pane_count, patch_count }
+import ./species { Species }
 import ./units { Units, transfer }
 
 pub const most_scoops = 4
@@ -20,8 +21,6 @@ pub data Patch {
   moss: Units = 0,
   fern: Units = 0,
 }
-
-pub type Species = springtail | snail
 
 // `body` is the animal's carbon, which it lives on between meals. `age` and `thirst` are in hours.
 pub data Animal {
@@ -54,7 +53,16 @@ pub fn World.water(self) -> Int {
     + @patches.sum(patch => Int(patch.water))
 }
 
+pub spec fn World.exact_carbon(self) -> Int {
+  @air.carbon_dioxide
+    + @patches.sum(patch => patch.carbon())
+    + @animals.sum(animal => Int(animal.body))
+}
+
+// Claims use `exact_carbon`, since this could overflow if there were billions of animals.
 pub fn World.carbon(self) -> Int {
+  claim result == @exact_carbon()
+
   @air.carbon_dioxide
     + @patches.sum(patch => patch.carbon())
     + @animals.sum(animal => Int(animal.body))
@@ -66,7 +74,7 @@ pub fn Air.all_oxygen(self) -> Int { @oxygen + @carbon_dioxide }
 // Whether nothing has been gained or lost. Every natural process claims this.
 pub spec fn same_matter(before: World, after: World) -> Bool {
   after.water() == before.water()
-    and after.carbon() == before.carbon()
+    and after.exact_carbon() == before.exact_carbon()
     and after.air.all_oxygen() == before.air.all_oxygen()
 }
 

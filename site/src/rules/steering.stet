@@ -1,0 +1,111 @@
+// Where animals go. Each one senses only the patch that it's on and those that touch it, and steps
+// to whichever best meets its most pressing need.
+import ./dice { Dice }
+import ./layout { Spot, neighbors }
+import ./species { Species }
+import ./world { Animal, Patch, World, same_matter }
+
+// An animal that's content still keeps to ground that's damp enough for it.
+pub type Need = moisture | food | nothing
+
+// After this many hours on dry ground, thirst comes before hunger.
+const pressing_thirst = 6
+
+// A thirsty animal looks for this much more moisture than it can just bear.
+const good_drink = 10
+
+pub fn need_of(animal: Animal) -> Need {
+  if animal.thirst >= pressing_thirst { return :moisture }
+  if animal.body < animal.species.habits.grown { :food } else { :nothing }
+}
+
+pub fn food_in(patch: Patch, species: Species) -> Int {
+  match species {
+    :springtail => patch.mold + patch.litter
+    :snail => patch.litter + patch.moss + patch.fern
+  }
+}
+
+fn appeal(animal: Animal, world: World, spot: Spot) -> Int {
+  habits = animal.species.habits
+  match need_of(animal) {
+    :moisture => min(world.moisture_at(spot), habits.driest + good_drink)
+    :food => min(food_in(world.patches[spot], animal.species), habits.plenty)
+    :nothing => min(world.moisture_at(spot), habits.driest)
+  }
+}
+
+// Whether `spot` is within a step, and nowhere within a step would be better.
+spec fn is_best_step(animal: Animal, world: World, spot: Spot) -> Bool {
+  (spot == animal.spot or neighbors(animal.spot).has(spot))
+    and appeal(animal, world, spot) >= appeal(animal, world, animal.spot)
+    and every other in neighbors(animal.spot) {
+      appeal(animal, world, spot) >= appeal(animal, world, other)
+    }
+}
+
+fn next_spot(animal: Animal, world: World, whim: Size) -> Spot {
+  claim is_best_step(animal, world, result)
+
+  nearby = neighbors(animal.spot)
+  choice = choose(appeal(animal, world, animal.spot), sense(animal, world), whim)
+  if choice is some(index) { nearby[index] } else { animal.spot }
+}
+
+fn sense(animal: Animal, world: World) -> List<Int> {
+  neighbors(animal.spot).map(spot => appeal(animal, world, spot))
+}
+
+// The position of the most appealing neighbor, or none to stay put. `whim` is the one that wins a
+// tie, so an animal with all that it needs wanders.
+fn choose(here: Int, around: [Int], whim: Size) -> Size? {
+  claim if result is some(index) { index < around.size and around[index] >= here }
+  claim every other in around {
+    other <= if result is some(index) { around[index] } else { here }
+  }
+
+  best = around.max() else return none
+  if best < here { return none }
+  if around.get(whim) == best { return whim }
+  if best == here { none } else { around.find(best) }
+}
+
+pub fn move_animals(edit world: World, edit dice: Dice) {
+  claim same_matter(old world, world)
+  claim world.animals.size == old world.animals.size
+  claim every i, animal in old world.animals {
+    world.animals[i].spot == animal.spot or is_best_step(animal, old world, world.animals[i].spot)
+  }
+
+  for i in 0..world.animals.size {
+    animal = world.animals[i]
+    if not dice.happens(animal.species.habits.walking_odds) { continue }
+    whim = dice.below(neighbors(animal.spot).size + 1)
+    world.animals[i].spot = next_spot(animal, world, whim)
+  }
+}
+
+// However two jars differ elsewhere, an animal takes the same step if its surroundings are the
+// same.
+pub proof fn only_the_surroundings_matter(animal: Animal, one: World, other: World, whim: Size) {
+  require one.soil == other.soil and one.patches[animal.spot] == other.patches[animal.spot]
+  require every spot in neighbors(animal.spot) { one.patches[spot] == other.patches[spot] }
+  claim next_spot(animal, one, whim) == next_spot(animal, other, whim)
+
+  prove identical(sense(animal, one), sense(animal, other))
+}
+
+// An animal that's dying for want of something never walks away from it.
+pub proof fn no_step_makes_things_worse(animal: Animal, world: World, whim: Size) {
+  spec habits = animal.species.habits
+  spec here = animal.spot
+  spec there = next_spot(animal, world, whim)
+  spec food_here = food_in(world.patches[here], animal.species)
+  claim if animal.thirst > habits.deadly_thirst / 2 and world.moisture_at(here) < habits.driest {
+    world.moisture_at(there) >= world.moisture_at(here)
+  }
+
+  claim if animal.thirst == 0 and animal.body < 2 * habits.starved and food_here > 0 {
+    food_in(world.patches[there], animal.species) > 0
+  }
+}
