@@ -101,3 +101,12 @@ pub fn World.reservoir_capacity(self) -> Int { 6000 * @gravel }
 pub fn World.ferns_beside(self, spot: Spot) -> Int {
   neighbors(spot).count(other => @patches[other].fern > 0)
 }
+
+pub fn World.population(self, species: Species) -> Int {
+  @animals.count(animal => animal.species == species)
+}
+
+pub fn World.welcome(edit self, species: Species, spot: Spot, body: Units) {
+  @animals.push(Animal { id: @next_id, species, spot, body })
+  @next_id += 1
+}

@@ -1,0 +1,115 @@
+// Animals eat, breathe, breed and die. Springtails clear up mold and fallen leaves. Snails eat
+// fallen leaves too, and turn to living plants when those run short.
+import ./dice { Dice, certain }
+import ./species { Species }
+import ./units { Units, transfer }
+import ./world { Air, Animal, Patch, World, same_matter }
+
+// The rest of a meal is left on the ground as soil.
+const digested = certain / 2
+
+// On damp ground, an animal makes up for this many dry hours in one.
+const drinking_speed = 3
+
+pub fn live_animals(edit world: World, edit dice: Dice) {
+  claim same_matter(old world, world)
+
+  for i in 0..world.animals.size {
+    invariant same_matter(old world, world)
+
+    spot = world.animals[i].spot
+    moisture = world.moisture_at(spot)
+    live_an_hour(
+      edit world.animals[i],
+      edit world.patches[spot],
+      edit world.air,
+      moisture,
+      edit dice,
+    )
+    breed(edit world, i, edit dice)
+  }
+
+  bury_the_dead(edit world, edit dice)
+}
+
+fn live_an_hour(
+  edit animal: Animal,
+  edit patch: Patch,
+  edit air: Air,
+  moisture: Int,
+  edit dice: Dice,
+) {
+  claim animal.body + patch.carbon() + air.carbon_dioxide
+    == old (animal.body + patch.carbon() + air.carbon_dioxide)
+  claim patch.water == old patch.water and air.vapor == old air.vapor
+  claim air.all_oxygen() == old air.all_oxygen()
+
+  habits = animal.species.habits
+  animal.age += 1
+  animal.thirst = if moisture < habits.driest {
+    animal.thirst + 1
+  } else {
+    max(0, animal.thirst - drinking_speed)
+  }
+
+  if animal.body <= habits.grown { eat(edit animal, edit patch, edit dice) }
+  air.burn(edit animal.body, dice.share(animal.body, habits.breathing_rate))
+}
+
+fn eat(edit animal: Animal, edit patch: Patch, edit dice: Dice) {
+  claim animal.body + patch.carbon() == old (animal.body + patch.carbon())
+  claim patch.water == old patch.water
+
+  match animal.species {
+    :springtail if patch.mold * 3 > patch.litter =>
+      nibble(edit animal, edit patch.mold, edit patch.humus, edit dice)
+    :snail if patch.moss > patch.litter * 4 =>
+      nibble(edit animal, edit patch.moss, edit patch.humus, edit dice)
+    :snail if patch.fern > patch.litter * 4 =>
+      nibble(edit animal, edit patch.fern, edit patch.humus, edit dice)
+    else => nibble(edit animal, edit patch.litter, edit patch.humus, edit dice)
+  }
+}
+
+// Scarce food is harder to find, so it makes for a smaller meal.
+fn nibble(edit animal: Animal, edit food: Units, edit humus: Units, edit dice: Dice) {
+  claim animal.body + food + humus == old (animal.body + food + humus)
+
+  habits = animal.species.habits
+  meal = min(food, dice.share(habits.bite, min(food, habits.plenty) * certain / habits.plenty))
+  kept = transfer(edit food, edit animal.body, dice.share(meal, digested))
+  transfer(edit food, edit humus, meal - kept)
+}
+
+// A newborn's body comes out of its parent's.
+fn breed(edit world: World, parent: Size, edit dice: Dice) {
+  claim same_matter(old world, world)
+
+  Animal { species, spot, body, thirst, .. } = world.animals[parent]
+  habits = species.habits
+  if body < habits.grown or thirst > 0 or not dice.happens(habits.breeding_odds) { return }
+  if world.population(species) >= habits.most { return }
+  world.animals[parent].body -= habits.newborn
+  world.welcome(species, spot, habits.newborn)
+}
+
+// A body joins the fallen leaves.
+fn bury_the_dead(edit world: World, edit dice: Dice) {
+  claim same_matter(old world, world)
+
+  for i in reverse 0..world.animals.size {
+    invariant same_matter(old world, world)
+
+    if dice.happens(dying_odds(world.animals[i], world.air)) {
+      dead = world.animals.remove(i)
+      world.patches[dead.spot].litter += dead.body
+    }
+  }
+}
+
+fn dying_odds(animal: Animal, air: Air) -> Int {
+  habits = animal.species.habits
+  if animal.body <= habits.starved or animal.thirst >= habits.deadly_thirst { return certain }
+  if air.oxygen < habits.least_oxygen { return certain / 100 }
+  if animal.age > habits.lifespan { 4 * certain / habits.lifespan } else { 0 }
+}
