@@ -5,13 +5,16 @@ import ./species { Species }
 import ./units { Units, transfer }
 import ./world { Air, Animal, Patch, World, same_matter }
 
+// Animals start to die above this warmth, in tenths of a degree.
+pub const deadly_heat = 390
+
 // The rest of a meal is left on the ground as soil.
 const digested = certain / 2
 
 // On damp ground, an animal makes up for this many dry hours in one.
 const drinking_speed = 3
 
-pub fn live_animals(edit world: World, edit dice: Dice) {
+pub fn live_animals(edit world: World, warmth: Int, edit dice: Dice) {
   claim same_matter(old world, world)
 
   for i in 0..world.animals.size {
@@ -29,7 +32,7 @@ pub fn live_animals(edit world: World, edit dice: Dice) {
     breed(edit world, i, edit dice)
   }
 
-  bury_the_dead(edit world, edit dice)
+  bury_the_dead(edit world, warmth, edit dice)
 }
 
 fn live_an_hour(
@@ -94,22 +97,23 @@ fn breed(edit world: World, parent: Size, edit dice: Dice) {
 }
 
 // A body joins the fallen leaves.
-fn bury_the_dead(edit world: World, edit dice: Dice) {
+fn bury_the_dead(edit world: World, warmth: Int, edit dice: Dice) {
   claim same_matter(old world, world)
 
   for i in reverse 0..world.animals.size {
     invariant same_matter(old world, world)
 
-    if dice.happens(dying_odds(world.animals[i], world.air)) {
+    if dice.happens(dying_odds(world.animals[i], world.air, warmth)) {
       dead = world.animals.remove(i)
       world.patches[dead.spot].litter += dead.body
     }
   }
 }
 
-fn dying_odds(animal: Animal, air: Air) -> Int {
+fn dying_odds(animal: Animal, air: Air, warmth: Int) -> Int {
   habits = animal.species.habits
   if animal.body <= habits.starved or animal.thirst >= habits.deadly_thirst { return certain }
+  if warmth > deadly_heat { return certain / 40 }
   if air.oxygen < habits.least_oxygen { return certain / 100 }
   if animal.age > habits.lifespan { 4 * certain / habits.lifespan } else { 0 }
 }

@@ -7,9 +7,9 @@ fn home_of(species: Species, patch: Patch) -> World {
   world
 }
 
-fn after_days(take world: World, days: Int) -> World {
+fn after_days(take world: World, days: Int, warmth: Int = 200) -> World {
   var dice = Dice(1, 0)
-  for _ in 0..days * 24 { live_animals(edit world, edit dice) }
+  for _ in 0..days * 24 { live_animals(edit world, warmth, edit dice) }
   world
 }
 
@@ -32,13 +32,14 @@ test "well-fed springtails multiply, up to the room that there is" {
   expect Set.of(world.animals.map(animal => animal.id)).size == 120
 }
 
-test "an animal dies without water, food or air" (species: Species) {
+test "an animal dies without water, food or air, or in great heat" (species: Species) {
   good = Patch { water: 700, litter: 90_000 }
   var stifling = home_of(species, good)
   stifling.air.oxygen = 5000
   expect after_days(home_of(species, good), 60).population(species) > 0
   expect after_days(home_of(species, Patch { ..good, water: 300 }), 9).animals.is_empty()
   expect after_days(home_of(species, Patch { ..good, litter: 0 }), 60).animals.is_empty()
+  expect after_days(home_of(species, good), 60, warmth: 400).animals.is_empty()
   expect after_days(stifling, 60).animals.is_empty()
 }
 

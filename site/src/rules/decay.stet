@@ -6,9 +6,9 @@ import ./units { transfer }
 import ./world { Air, Patch, World, same_matter }
 
 // These are hourly rates in sodden ground, in parts per 100,000.
-const rotting_rate = 90
-const humus_breathing_rate = 45
-const mold_dying_rate = 300
+const rotting_rate = 60
+const humus_breathing_rate = 120
+const mold_dying_rate = 150
 
 // Mold needs more than this much litter and moisture.
 const mold_litter = 90

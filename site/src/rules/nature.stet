@@ -8,12 +8,12 @@ import ./steering { move_animals }
 import ./water { cycle_water }
 import ./world { World, same_matter }
 
-pub fn pass_hour(edit world: World, climate: Climate, take dice: Dice) {
+pub fn pass_hour(edit world: World, climate: Climate, edit dice: Dice) {
   claim same_matter(old world, world)
 
   cycle_water(edit world, climate, edit dice)
   grow_plants(edit world, climate, edit dice)
   move_animals(edit world, edit dice)
-  live_animals(edit world, edit dice)
+  live_animals(edit world, climate.air_warmth(), edit dice)
   decay(edit world, edit dice)
 }

@@ -9,12 +9,12 @@ import ./world { Air, Patch, World, same_matter }
 // A plant grows to `full_size` units of carbon, at a rate of `vigor` if it has `enough_light`. It's
 // content with a moisture from `driest` to `wettest`.
 pub table Plant | full_size: Int | vigor: Int | enough_light: Int | driest: Int | wettest: Int {
-  moss          | 500            | 1900       | 22                | 45          | 125
-  fern          | 2400           | 1300       | 32                | 28          | 96
+  moss          | 500            | 1500       | 22                | 45          | 125
+  fern          | 2400           | 1700       | 32                | 28          | 96
 }
 
 // Plants scorch above this warmth, in tenths of a degree.
-pub const scorching = 340
+pub const scorching = 350
 
 // Mold that has grown past this starts on the living plants in its patch.
 pub const harmful_mold = 60

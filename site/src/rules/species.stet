@@ -41,14 +41,14 @@ const snail_habits = Habits {
   newborn: 70,
   grown: 260,
   starved: 35,
-  bite: 3,
+  bite: 4,
   plenty: 400,
-  breathing_rate: 160,
+  breathing_rate: 220,
   driest: 52,
   deadly_thirst: 200,
   least_oxygen: 10_000,
   lifespan: 400 * 24,
   walking_odds: 14_000,
-  breeding_odds: 50,
+  breeding_odds: 70,
   most: 14,
 }

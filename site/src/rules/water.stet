@@ -11,7 +11,7 @@ import ./world { World, capacity, same_matter }
 pub const heavy_beads = 120
 
 // In an hour, two neighbors even out one part in this many of their difference.
-const seepage = 70
+const seepage = 100
 
 // Gravel gives its water back to soil whose moisture is below this.
 const wicking_moisture = 40

@@ -110,3 +110,9 @@ pub fn World.welcome(edit self, species: Species, spot: Spot, body: Units) {
   @animals.push(Animal { id: @next_id, species, spot, body })
   @next_id += 1
 }
+
+pub fn World.has_plants(self) -> Bool { @patches.any(patch => patch.moss > 0 or patch.fern > 0) }
+
+pub fn World.mean_moisture(self) -> Int {
+  @patches.sum(patch => patch.moisture(@soil)) / patch_count
+}

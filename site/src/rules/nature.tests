@@ -1,0 +1,38 @@
+// These keep the game worth playing: a good jar lasts, and each mistake has its price.
+import ./climate { Setting }
+import ./recipes { Recipe }
+
+fn after_days(take world: World, setting: Setting, days: Int, seed: u32 = 1) -> World {
+  for hour in 0..days * 24 {
+    var dice = Dice(seed, hour)
+    pass_hour(edit world, Climate(setting, hour, seed), edit dice)
+  }
+
+  world
+}
+
+test "the woodland spreads and keeps all four kinds for half a year" {
+  world = after_days(Recipe.woodland.world(), Setting {}, 180, seed: each(1, 2, 3))
+  expect world.patches.count(patch => patch.moss > 0) > 40
+  expect world.patches.count(patch => patch.fern > 0) >= 3
+  expect world.population(:springtail) > 30 and world.population(:snail) >= 2
+}
+
+test "in deep shade the air goes stale, and the animals die" {
+  world = after_days(Recipe.woodland.world(), Setting { sill: :north, shade: :linen }, 90)
+  expect world.air.oxygen < 7000 and world.animals.is_empty()
+}
+
+test "lace saves the snails from a summer on the south sill" {
+  bare = after_days(Recipe.woodland.world(), Setting { sill: :south }, 150)
+  shaded = after_days(Recipe.woodland.world(), Setting { sill: :south, shade: :lace }, 150)
+  expect bare.population(:snail) == 0 and shaded.population(:snail) >= 2
+}
+
+test "springtails keep the mold down" {
+  var unswept = Recipe.woodland.world()
+  unswept.animals.retain(animal => animal.species != :springtail)
+  expect after_days(unswept, Setting {}, 120).patches.sum(patch => Int(patch.mold)) > 500
+  expect after_days(Recipe.woodland.world(), Setting {}, 120).patches.sum(patch => Int(patch.mold))
+    < 50
+}
