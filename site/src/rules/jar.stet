@@ -1,0 +1,105 @@
+// The jar and its lid. Only this file can change what's in a jar, so the lid's rules are kept here.
+import json { Json }
+import ./climate { Climate, Setting, Shade, Sill }
+import ./dice { Dice }
+import ./layout { pane_count }
+import ./nature
+import ./tending { Change }
+import ./weather { hours_a_day }
+import ./world { World, room_air, same_matter }
+
+const first_hour = 10
+
+// What the jar held when the lid went on, and how long ago that was.
+pub data Seal { water: Int, carbon: Int, hours: u32 = 0 }
+
+// `seal` is none while the lid is off. `hour` counts from midnight on the jar's first day.
+pub type Jar {
+  pub readonly world: World,
+  pub readonly seed: u32,
+  pub readonly setting: Setting = Setting {},
+  pub readonly hour: u32 = first_hour,
+  pub readonly seal: Seal? = none,
+}
+  // While the lid is on, the totals of water and carbon are what they were when it went on.
+  claim if @seal is some(seal) {
+    @world.water() == seal.water and @world.exact_carbon() == seal.carbon
+  }
+
+pub Jar is Json
+
+pub fn Jar.new(take world: World, seed: u32) -> Jar {
+  claim not result.is_sealed()
+
+  Jar { world, seed }
+}
+
+pub fn Jar.is_sealed(self) -> Bool { @seal is not none }
+
+pub fn Jar.sealed_days(self) -> Int { Int(@seal?.hours else 0) / hours_a_day }
+
+pub fn Jar.day(self) -> Int { Int(@hour) / hours_a_day }
+
+pub fn Jar.climate(self) -> Climate { Climate(@setting, @hour, @seed) }
+
+pub fn Jar.put_lid_on(edit self) {
+  claim identical(@world, old @world)
+  claim if old @is_sealed() { @seal == old @seal } else { @seal?.hours == 0 }
+
+  if not @is_sealed() {
+    @seal = Seal { water: @world.water(), carbon: @world.carbon() }
+  }
+}
+
+// The jar's air is swapped for the room's.
+pub fn Jar.lift_lid(edit self) {
+  claim not @is_sealed() and @sealed_days() == 0
+
+  @seal = none
+  @world.air = room_air
+}
+
+// Any addition or removal counts as an opening. One that's refused changes nothing.
+pub fn Jar.tend(edit self, change: Change) {
+  claim if fails { identical(self, old self) } else { not @is_sealed() and @sealed_days() == 0 }
+
+  var tended = copy @world
+  tending.tend(edit tended, change)
+  @lift_lid()
+  @world = World { ..tended, air: @world.air }
+}
+
+// Time stands still while the lid is off, so there's no hurry over planting.
+pub fn Jar.pass_hour(edit self) {
+  claim same_matter(old @world, @world)
+  claim match old @seal {
+    some(seal) => @seal is some(now) and now.hours == seal.hours + 1
+    none => identical(self, old self)
+  }
+
+  seal = @seal else return
+  var dice = Dice(@seed, @hour)
+  climate = @climate()
+  nature.pass_hour(edit @world, climate, edit dice)
+  @hour += 1
+  @seal = Seal { ..seal, hours: seal.hours + 1 }
+}
+
+pub fn Jar.turn(edit self, panes: Int) {
+  claim identical(@world, old @world) and @seal == old @seal
+
+  @setting.turn = (@setting.turn + panes).floor_mod(pane_count)
+}
+
+pub fn Jar.shade(edit self, shade: Shade) {
+  claim identical(@world, old @world) and @seal == old @seal
+
+  @setting.shade = shade
+}
+
+// The sill is chosen before the lid goes on, and a sealed jar stays there.
+pub fn Jar.move_to(edit self, sill: Sill) {
+  claim if old @is_sealed() { identical(self, old self) } else { @setting.sill == sill }
+
+  if not @is_sealed() { @setting.sill = sill }
+}

@@ -1,0 +1,58 @@
+import ./recipes { Recipe }
+import ./tending { Item, Refusal }
+
+fn sealed_for(hours: Int, recipe: Recipe = :woodland) -> Jar {
+  var jar = Jar(recipe.world(), 1)
+  jar.put_lid_on()
+  for _ in 0..hours { jar.pass_hour() }
+  jar
+}
+
+expect [0, 23, 24, 71, 72].map(hours => sealed_for(hours).sealed_days()) == [0, 0, 1, 2, 3]
+
+test "adding or removing anything resets the count" (item: Item, is_added: Bool) {
+  var jar = sealed_for(48)
+  jar.tend(if is_added { :add(item, none) } else { :remove(item, none) })
+  expect not jar.is_sealed()
+  jar.put_lid_on()
+  expect jar.sealed_days() == 0
+}
+
+test "turning, shading and a refused change all keep the count" {
+  var jar = sealed_for(48, recipe: :bog)
+  jar.turn(-3)
+  jar.shade(:linen)
+  jar.put_lid_on()
+  expect jar.tend(:remove(:gravel, none)) fails Refusal.none_left
+  expect jar.sealed_days() == 2
+  expect jar.setting == Setting { sill: :east, shade: :linen, turn: 21 }
+}
+
+test "a saved jar carries on just as it would have" {
+  var restored = json.decode<Jar>(json.encode(sealed_for(30)))
+  for _ in 0..30 { restored.pass_hour() }
+  expect restored == sealed_for(60)
+}
+
+test "water can't be smuggled into a sealed jar by editing its save" {
+  saved = json.encode(sealed_for(0))
+  expect json.try_decode<Jar>(saved) is not none
+  expect json.try_decode<Jar>(saved.replace(`"vapor":300`, `"vapor":301`)) is none
+}
+
+test "any jar that can be planted runs for two days" (
+  recipe: Recipe,
+  sill: Sill,
+  changes: List<Change>,
+) {
+  var jar = Jar(recipe.world(), 1)
+  jar.move_to(sill)
+  for change in changes {
+    jar.tend(change) catch _ { continue }
+  }
+
+  totals = (jar.world.water(), jar.world.carbon())
+  jar.put_lid_on()
+  for _ in 0..48 { jar.pass_hour() }
+  expect (jar.world.water(), jar.world.carbon()) == totals
+}
