@@ -3,7 +3,7 @@
 // and the other dry.
 import ./climate { Climate }
 import ./dice { Dice }
-import ./layout { neighbors, pane_count, patch_count, spot_below }
+import ./layout { Pane, neighbors, pane_count, patch_count, spot_below }
 import ./units { Units, transfer }
 import ./world { World, capacity, same_matter }
 
@@ -51,14 +51,23 @@ fn clear_warm_glass(edit world: World, climate: Climate) {
   }
 }
 
-// Each pane cools its share of the air, and takes the vapor that this can no longer hold.
+// Damp air sinks down the cooler half of the glass, and each pane there takes the vapor that its
+// share of the air can no longer hold.
 fn condense(edit world: World, climate: Climate) {
   claim same_matter(old world, world)
+  claim every pane in 0..pane_count {
+    world.beads[pane] == old world.beads[pane] or is_on_cool_side(pane, climate)
+  }
 
   vapor = world.air.vapor
   for pane in 0..pane_count {
+    if not is_on_cool_side(pane, climate) { continue }
     transfer(edit world.air.vapor, edit world.beads[pane], dew(vapor, climate.glass_warmth(pane)))
   }
+}
+
+fn is_on_cool_side(pane: Pane, climate: Climate) -> Bool {
+  climate.glass_warmth(pane) < climate.glass_warmth((pane + pane_count / 2) % pane_count)
 }
 
 fn dew(vapor: Int, warmth: Int) -> Int { max(0, vapor - saturation(warmth)) / pane_count }
