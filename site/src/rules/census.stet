@@ -1,0 +1,32 @@
+// A count of what's alive in the jar.
+import ./world { World }
+
+pub table Kind | label: Str    | one: Str          | many: Str {
+  moss         | "Moss"        | "cushion of moss" | "cushions of moss"
+  ferns        | "Ferns"       | "fern"            | "ferns"
+  springtails  | "Springtails" | "springtail"      | "springtails"
+  snails       | "Snails"      | "snail"           | "snails"
+}
+
+pub data Census { counts: [u16; 4] }
+
+pub fn Census.new(world: World) -> Census {
+  Census {
+    counts: [
+      u16(world.patches.count(patch => patch.moss > 0)),
+      u16(world.patches.count(patch => patch.fern > 0)),
+      u16(world.population(:springtail)),
+      u16(world.population(:snail)),
+    ],
+  }
+}
+
+pub fn Census.count(self, kind: Kind) -> Int { @counts[Int(kind)] }
+
+pub fn Census.has_every_kind(self) -> Bool { @counts.all(count => count > 0) }
+
+pub fn Census.in_words(self) -> Text {
+  living = Kind.all.filter(kind => @count(kind) > 0)
+  if living.is_empty() { return "nothing alive" }
+  living.map(kind => @count(kind).with_noun(kind.one, kind.many)).join(", ")
+}

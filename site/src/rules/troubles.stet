@@ -1,0 +1,64 @@
+// What's going wrong in a jar, and what its keeper could do about it.
+import ./climate { Climate }
+import ./jar { Jar }
+import ./layout { lean, spots }
+import ./plants { Plant, harmful_mold, scorching }
+import ./species { Species }
+import ./weather { hours_a_day }
+import ./world { World }
+
+// The most urgent come first.
+pub table Trouble | title: Str                   | advice: Str {
+  no_plants       | "There are no plants"        | "Only moss and ferns make oxygen."
+  no_animals      | "There are no animals"       | "Nothing is clearing up the fallen leaves."
+  stale_air       | "The air is going stale"     | "Plants need more light to keep up with the breathing."
+  overheated      | "The sun is scorching"       | "Thicker shade would cool the jar."
+  parched         | "The soil is too dry"        | "It needs more water, and that takes an open lid."
+  waterlogged     | "The soil is waterlogged"    | "Ferns drown unless there's gravel to drain into."
+  gloomy          | "It's too dark"              | "The plants want less shade, or a brighter sill."
+  overgrazed      | "The snails are taking over" | "They're eating the plants that make their air."
+  moldy           | "Mold is spreading"          | "Springtails eat it, and it fades on the dry side."
+  lopsided        | "One side is drying out"     | "Turn the jar, so that the drips fall there."
+}
+
+pub fn troubles_of(jar: Jar) -> List<Trouble> {
+  Trouble.all.filter(trouble => trouble.afflicts(jar))
+}
+
+// The warning comes a little before the snails start to suffocate.
+const stale_oxygen = Species.snail.habits.least_oxygen + 2000
+
+fn Trouble.afflicts(self, jar: Jar) -> Bool {
+  world = jar.world
+  match self {
+    :no_plants => not world.has_plants()
+    :no_animals => world.animals.is_empty()
+    :stale_air => world.air.oxygen < stale_oxygen
+    :overheated => todays_peak(jar, climate => climate.air_warmth()) > scorching
+    :parched => world.mean_moisture() < Plant.moss.driest
+    :waterlogged => world.mean_moisture() > Plant.fern.wettest
+    :gloomy => todays_peak(jar, climate => climate.light_at(0)) < Plant.moss.enough_light * 2 / 3
+    :overgrazed => world.population(:snail) >= 9
+    :moldy => world.patches.count(patch => patch.mold > harmful_mold) >= 3
+    :lopsided => is_lopsided(world)
+  }
+}
+
+fn todays_peak(jar: Jar, measure: fn(Climate) -> Int) -> Int {
+  midnight = jar.day() * hours_a_day
+  var peak = 0
+  for hour in midnight..midnight + hours_a_day {
+    peak = max(peak, measure(Climate(jar.setting, hour, jar.seed)))
+  }
+
+  peak
+}
+
+// Whether some side is nearly too dry for moss, and far drier than the jar as a whole.
+fn is_lopsided(world: World) -> Bool {
+  too_dry = min(Plant.moss.driest + 5, world.mean_moisture() - 10)
+  [0, 60, 120, 180, 240, 300].any(bearing => {
+    side = spots.filter(spot => lean(spot, bearing) > 60)
+    side.sum(spot => world.moisture_at(spot)) / side.size < too_dry
+  })
+}
