@@ -1,0 +1,73 @@
+// What has happened in a jar: a daily count of its life, and a note of anything worth telling.
+import ./census { Census, Kind }
+import ./jar { Jar }
+import ./troubles { Trouble, troubles_of }
+import ./weather { Season, season_on }
+
+// Older counts and entries are forgotten, so that the save stays small.
+pub const days_counted = 180
+const most_entries = 60
+
+// A trouble isn't noted again for this many days.
+const quiet_days = 45
+
+pub type Event =
+  | sealed
+  | opened(after_days: Int)
+  | milestone(sealed_days: Int)
+  | season(Season)
+  | trouble(Trouble)
+  | snail_hatched
+  | died_out(Kind)
+
+pub data Entry { day: Int, event: Event }
+
+// Both lists have the oldest first.
+pub data Diary { entries: List<Entry> = [], counts: List<Census> = [] }
+
+pub fn Diary.note(edit self, day: Int, event: Event) {
+  if @entries.size >= most_entries { _ = @entries.remove(0) }
+  @entries.push(Entry { day, event })
+}
+
+pub fn Diary.count(edit self, census: Census) {
+  if @counts.size >= days_counted { _ = @counts.remove(0) }
+  @counts.push(census)
+}
+
+// This is called at the end of each sealed day.
+pub fn Diary.write_up(edit self, jar: Jar) {
+  (day, today) = (jar.day(), Census(jar.world))
+  yesterday = @counts.last() else today
+  days = jar.sealed_days()
+
+  if season_on(day) != season_on(day - 1) { @note(day, :season(season_on(day))) }
+  if days is 7 | 30 | 100 or days % 365 == 0 { @note(day, :milestone(days)) }
+  for trouble in troubles_of(jar) { @note_if_news(day, :trouble(trouble)) }
+  if today.count(:snails) > yesterday.count(:snails) { @note_if_news(day, :snail_hatched) }
+  for kind in Kind.all {
+    if yesterday.count(kind) > 0 and today.count(kind) == 0 { @note(day, :died_out(kind)) }
+  }
+
+  @count(today)
+}
+
+fn Diary.note_if_news(edit self, day: Int, event: Event) {
+  // These two last for good, and a kind's dying out has its own entry.
+  if event is :trouble(:no_plants | :no_animals) { return }
+  if not @entries.any(entry => entry.event == event and entry.day > day - quiet_days) {
+    @note(day, event)
+  }
+}
+
+pub fn Event.in_words(self) -> Text {
+  match self {
+    :sealed => "The lid went on."
+    :opened(days) => "The lid came off after {days.with_noun("sealed day", "sealed days")}."
+    :milestone(days) => "{days.with_commas()} days without being opened!"
+    :season(season) => "{season.label} came."
+    :trouble(trouble) => "{trouble.title}."
+    :snail_hatched => "A snail hatched."
+    :died_out(kind) => "The last {kind.one} died."
+  }
+}

@@ -1,0 +1,53 @@
+fn sealed(recipe: Recipe = :woodland) -> Terrarium {
+  var terrarium = Terrarium(recipe, 1, Clock.now())
+  terrarium.put_lid_on(Clock.now())
+  terrarium
+}
+
+fn story(terrarium: Terrarium) -> List<Text> {
+  terrarium.diary.entries.map(entry => entry.event.in_words())
+}
+
+test "parts of an hour add up from one visit to the next" {
+  var terrarium = sealed()
+  start = Clock.now()
+  expect [50m, 70m, 110m, 49h].map(gap => terrarium.catch_up(start + gap)) == [0, 1, 0, 48]
+  expect terrarium.jar.sealed_days() == 2
+}
+
+test "time spent with the lid off isn't counted as sealed" {
+  var terrarium = Terrarium(:woodland, 1, Clock.now())
+  terrarium.put_lid_on(Clock.now() + 100h)
+  expect terrarium.catch_up(Clock.now() + 101h) == 1
+}
+
+test "a clock that jumps far ahead and back costs a year, and then time goes on" {
+  var terrarium = sealed()
+  start = Clock.now()
+  expect [900_000h, 0h, 2h].map(gap => terrarium.catch_up(start + gap)) == [8760, 0, 2]
+  expect terrarium.diary.counts.size == 180 and terrarium.diary.entries.size <= 60
+}
+
+test "the record outlasts an opening and a new jar" {
+  var terrarium = sealed()
+  terrarium.pass_hours(8 * 24)
+  terrarium.tend(:add(:snail, none))
+  terrarium.lift_lid()
+  expect story(terrarium).count(line => line == "The lid came off after 8 sealed days.") == 1
+  expect story(terrarium).has("7 days without being opened!")
+  terrarium.start_over(:empty, 2)
+  expect terrarium.record == 8 and story(terrarium) == []
+}
+
+test "the record stops on the day that a kind dies out" {
+  var terrarium = Terrarium(:woodland, 1, Clock.now())
+  terrarium.jar.move_to(:north)
+  terrarium.jar.shade(:linen)
+  terrarium.put_lid_on(Clock.now())
+  terrarium.pass_hours(40 * 24)
+  loss = terrarium.diary.entries.first_where(entry => entry.event is :died_out(_))
+    else panic("nothing died out")
+  expect loss.event.in_words() == "The last snail died."
+  expect terrarium.record == loss.day - 1
+  expect story(terrarium).count(line => line == "It's too dark.") == 1
+}
