@@ -2,7 +2,7 @@
 import browser
 import ../keeper
 import ../paint/brush { Pen }
-import ../paint/scene
+import ../paint/scene { Scene }
 import ../paint/space { Camera }
 import ../rules/census { Census }
 
@@ -11,10 +11,14 @@ const most_pixel_ratio = 2.0
 
 fn animate(canvas: HTMLCanvasElement) {
   pen = canvas.get_context("2d") else return
+  var scene = Scene(keeper.jar)
+  var last_frame = await Window.next_frame()
   loop {
-    _ = await Window.next_frame()
     aim(pen, canvas)
-    scene.paint_scene(pen, keeper.jar)
+    scene.paint(pen, keeper.jar)
+    now = await Window.next_frame()
+    scene.follow(keeper.jar, min(now - last_frame, 1000.0) / 1000.0, false)
+    last_frame = now
   }
 }
 
