@@ -8,6 +8,8 @@ import ./flora { Stamps }
 import ./glass
 import ./ground
 import ./motion { Motion }
+import ./outdoors { Sky }
+import ./room
 import ./space { Level, ground_y, place_of }
 
 // What the picture remembers from one frame to the next.
@@ -20,8 +22,8 @@ pub fn Scene.follow(edit self, jar: Jar, seconds: F64, is_time_lapse: Bool) {
 }
 
 pub fn Scene.paint(self, pen: Pen, jar: Jar) {
-  pen.fill_style = "#cfe0dc"
-  pen.fill_rect(-4000, -4000, 8000, 8000)
+  sky = Sky(jar, @motion)
+  room.paint_room(pen, jar.setting, sky, @motion)
   glass.paint_far_glass(pen)
 
   pen.save()
@@ -32,6 +34,7 @@ pub fn Scene.paint(self, pen: Pen, jar: Jar) {
   pen.restore()
 
   glass.paint_near_glass(pen)
+  room.paint_nightfall(pen, sky)
 }
 
 fn Scene.paint_life(self, pen: Pen, world: World) {

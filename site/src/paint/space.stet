@@ -21,8 +21,8 @@ const ring_width = 44.0
 
 // The part of the picture that always shows, whatever the canvas's shape.
 const frame_width = 560.0
-const frame_height = 730.0
-const frame_middle_y = -235.0
+const frame_height = 770.0
+const frame_middle_y = -252.0
 
 // How the picture fits a canvas, whose size is in CSS pixels.
 pub data Camera { width: F64, height: F64 }
