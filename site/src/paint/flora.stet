@@ -21,7 +21,7 @@ pub fn Stamps.new() -> Stamps {
       withered: make_stamp(90, 56, pen => draw_cushion(pen, i, brown, straw)),
     }),
     frond: Foliage {
-      healthy: make_stamp(170, 250, pen => draw_frond(pen, Color(0x17552f), Color(0x72cc62))),
+      healthy: make_stamp(170, 250, pen => draw_frond(pen, Color(0x1f6636), Color(0x8fdd6b))),
       withered: make_stamp(170, 250, pen => draw_frond(pen, brown, straw)),
     },
   }
@@ -45,12 +45,16 @@ fn draw_cushion(pen: Pen, number: Int, dark: Color, light: Color) {
 
 // The frond rises from (40, 250), and arches to the right.
 fn draw_frond(pen: Pen, dark: Color, light: Color) {
-  pairs = 27
+  pairs = 23
+
+  // A shadow keeps fronds that overlap from running together.
+  pen.shadow_color = "rgb(5 35 20 / 0.3)"
+  pen.shadow_blur = 3
   var at = Point { x: 40.0, y: 250.0 }
   for i in 0..pairs {
     along = F64(i) / F64(pairs)
     heading = 80.0 * along * along
-    next = at + on_plan(heading, mix(14.0, 6.5, along))
+    next = at + on_plan(heading, mix(17.0, 7.0, along))
     pen.begin_path()
     pen.move_to(at.x, at.y)
     pen.line_to(next.x, next.y)
@@ -68,7 +72,7 @@ fn draw_leaflet(pen: Pen, from: Point, heading: F64, length: F64, color: Color) 
   for i in 0..lobes {
     along = (F64(i) + 0.5) / F64(lobes)
     at = from + on_plan(heading, length * along)
-    width = (1.6 + length * 0.11) * (1.05 - along * along * 0.8)
+    width = (1.5 + length * 0.1) * (1.05 - along * along * 0.8)
     oval(pen, at.x, at.y, width, 0.6 + length * 0.065, color.css(), angle: radians(heading))
   }
 }

@@ -4,21 +4,26 @@ import ../rules/jar { Jar }
 import ../rules/layout { Spot, spots }
 import ../rules/world { World }
 import ./brush { Pen }
+import ./critters { Critters }
+import ./fauna
 import ./flora { Stamps }
 import ./glass
 import ./ground
 import ./motion { Motion }
 import ./outdoors { Sky }
 import ./room
-import ./space { Level, ground_y, place_of }
+import ./space { Level, Point, ground_y, place_of }
 
 // What the picture remembers from one frame to the next.
-pub type Scene { stamps: Stamps, pub readonly motion: Motion }
+pub type Scene { stamps: Stamps, critters: Critters, pub readonly motion: Motion }
 
-pub fn Scene.new(jar: Jar) -> Scene { Scene { stamps: Stamps(), motion: Motion(jar) } }
+pub fn Scene.new(jar: Jar) -> Scene {
+  Scene { stamps: Stamps(), critters: Critters(jar.world.animals), motion: Motion(jar) }
+}
 
 pub fn Scene.follow(edit self, jar: Jar, seconds: F64, is_time_lapse: Bool) {
   @motion.follow(jar, seconds, is_time_lapse)
+  @critters.follow(jar.world.animals, @motion.seconds, seconds)
 }
 
 pub fn Scene.paint(self, pen: Pen, jar: Jar) {
@@ -37,17 +42,28 @@ pub fn Scene.paint(self, pen: Pen, jar: Jar) {
   room.paint_nightfall(pen, sky)
 }
 
+// Something that stands up from the ground, and hides what's behind it.
+type Upright = fern(Spot) | critter(id: Int)
+
 fn Scene.paint_life(self, pen: Pen, world: World) {
   level = Level { y: ground_y(world), turn: @motion.turn }
-  far_to_near = spots.sorted_by(spot => level.project(place_of(spot)).y.to_int_clamped(-999, 999))
-  for spot in far_to_near {
+  for spot in spots.sorted_by(spot => nearness(level, place_of(spot))) {
     if world.patches[spot].moss > 0 { flora.paint_moss(pen, @stamps, world, level, spot) }
   }
 
   for spot in spots { flora.paint_debris(pen, level, spot, world.patches[spot]) }
-  for spot in far_to_near {
-    if world.patches[spot].fern > 0 {
-      flora.paint_fern(pen, @stamps, world, level, spot, @motion.seconds)
+  for (upright, _) in @uprights(world).sorted_by(((_, place)) => nearness(level, place)) {
+    match upright {
+      :fern(spot) => flora.paint_fern(pen, @stamps, world, level, spot, @motion.seconds)
+      :critter(id) => fauna.paint_critter(pen, level, id, @critters.by_id[id], @motion.seconds)
     }
   }
 }
+
+fn Scene.uprights(self, world: World) -> List<(Upright, Point)> {
+  ferns = spots.filter(spot => world.patches[spot].fern > 0)
+  ferns.map(spot => (Upright.fern(spot), place_of(spot)))
+    + @critters.by_id.map((id, critter) => (Upright.critter(id), critter.place))
+}
+
+fn nearness(level: Level, place: Point) -> Int { level.project(place).y.to_int_clamped(-999, 999) }
