@@ -5,28 +5,37 @@ import ../rules/layout { Spot, spots }
 import ../rules/world { World }
 import ./brush { Pen }
 import ./critters { Critters }
+import ./dew { Dew }
 import ./fauna
 import ./flora { Stamps }
 import ./glass
 import ./ground
+import ./lid
 import ./motion { Motion }
 import ./outdoors { Sky }
 import ./room
 import ./space { Level, Point, ground_y, place_of }
 
 // What the picture remembers from one frame to the next.
-pub type Scene { stamps: Stamps, critters: Critters, pub readonly motion: Motion }
+pub type Scene { stamps: Stamps, critters: Critters, dew: Dew, pub readonly motion: Motion }
 
 pub fn Scene.new(jar: Jar) -> Scene {
-  Scene { stamps: Stamps(), critters: Critters(jar.world.animals), motion: Motion(jar) }
+  Scene {
+    stamps: Stamps(),
+    critters: Critters(jar.world.animals),
+    dew: Dew(jar.world),
+    motion: Motion(jar),
+  }
 }
 
 pub fn Scene.follow(edit self, jar: Jar, seconds: F64, is_time_lapse: Bool) {
   @motion.follow(jar, seconds, is_time_lapse)
+  @dew.follow(jar.world, seconds)
   @critters.follow(jar.world.animals, @motion.seconds, seconds)
 }
 
 pub fn Scene.paint(self, pen: Pen, jar: Jar) {
+  level = Level { y: ground_y(jar.world), turn: @motion.turn }
   sky = Sky(jar, @motion)
   room.paint_room(pen, jar.setting, sky, @motion)
   glass.paint_far_glass(pen)
@@ -34,19 +43,22 @@ pub fn Scene.paint(self, pen: Pen, jar: Jar) {
   pen.save()
   glass.trace_jar(pen)
   pen.clip()
+  @dew.paint(pen, level, :far)
   ground.paint_ground(pen, jar.world, @motion.turn)
-  @paint_life(pen, jar.world)
+  @paint_life(pen, jar.world, level)
+  @dew.paint(pen, level, :near)
   pen.restore()
 
   glass.paint_near_glass(pen)
+  lid.paint_tag(pen, jar.sealed_days(), @motion)
+  lid.paint_lid(pen, @motion)
   room.paint_nightfall(pen, sky)
 }
 
 // Something that stands up from the ground, and hides what's behind it.
 type Upright = fern(Spot) | critter(id: Int)
 
-fn Scene.paint_life(self, pen: Pen, world: World) {
-  level = Level { y: ground_y(world), turn: @motion.turn }
+fn Scene.paint_life(self, pen: Pen, world: World, level: Level) {
   for spot in spots.sorted_by(spot => nearness(level, place_of(spot))) {
     if world.patches[spot].moss > 0 { flora.paint_moss(pen, @stamps, world, level, spot) }
   }
