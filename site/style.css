@@ -38,6 +38,30 @@
 h1 { font-size: 1.9rem }
 h2 { font-size: 1.1rem }
 
+.hint { color: var(--muted-foreground); font-size: 0.8rem }
+
+.segmented { display: flex; width: 100% }
+.segmented button { flex: 1 }
+
+.toasts { --toasts-inset: 1rem auto auto 1rem }
+
+/* Each thing in the jar has one color, wherever the notebook mentions it. */
+.swatch {
+  flex: none;
+  width: 0.7rem;
+  height: 0.7rem;
+  border-radius: 55% 45% 52% 48% / 48% 56% 44% 52%;
+  background: var(--swatch);
+}
+
+.swatch-gravel { --swatch: #a39d94 }
+.swatch-soil { --swatch: #74513a }
+.swatch-water { --swatch: #4f9fcb }
+.swatch-moss { --swatch: #8dbf45 }
+.swatch-fern, .swatch-ferns { --swatch: #2f8a52 }
+.swatch-springtails { --swatch: #c9b27c }
+.swatch-snail, .swatch-snails { --swatch: #dd8545 }
+
 @media (max-width: 52rem) and (orientation: portrait), (max-width: 40rem) {
   html { scroll-padding-top: 48dvh }
   .page { display: block; min-height: 100dvh }
