@@ -35,7 +35,22 @@
   padding: 1.25rem 1.5rem 0;
 }
 
+.notebook > footer {
+  position: sticky;
+  bottom: 0;
+  display: flex;
+  align-items: center;
+  gap: 0.75rem;
+  min-height: 4.9rem;
+  margin-top: auto;
+  border-top: 1px solid var(--border);
+  background: var(--paper);
+}
+
+.controls { display: grid; gap: 0.35rem }
+
 h1 { font-size: 1.9rem }
+h1.modest { color: var(--muted-foreground); font-size: 1rem }
 h2 { font-size: 1.1rem }
 
 .hint { color: var(--muted-foreground); font-size: 0.8rem }

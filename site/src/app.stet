@@ -1,20 +1,66 @@
 import widgets/dialog
 import widgets/toasts
+import widgets/tooltips
+import ./keeper
 import ./views/stage { Stage }
+import ./views/vigil { LidButton, Pacing, Record, SealedDays, Shading, Turning, Verdict }
 import ./views/workbench { FreshStarts, Workbench }
+
+// Neither of these can be undone, so each needs a yes.
+claim before keeper.lift_lid() { dialog.confirm returned true }
+claim before keeper.start_over(_) { dialog.confirm returned true }
 
 view Page() {
   <main class="page">
     <Stage/>
     <div class="notebook">
-      <header>
-        <h1>"Put the Lid On"</h1>
-        <p class="hint">"Plant a little world. How long can it run without being opened?"</p>
-      </header>
-      <Workbench/>
-      <FreshStarts/>
+      <SavingProblem/>
+      if keeper.jar.is_sealed() { <LidOn/> } else { <LidOff/> }
+      <footer>
+        <Verdict/>
+        <LidButton/>
+      </footer>
     </div>
     <dialog.ConfirmDialog/>
     <toasts.ToastList/>
+    <tooltips.Tooltips/>
   </main>
+}
+
+view SavingProblem() {
+  if keeper.has_saving_failed {
+    <p class="alert warning" role="alert">
+      "This browser isn't saving the jar, so changes last only until you leave."
+    </p>
+  } else if keeper.is_save_unreadable {
+    <p class="alert warning" role="alert">
+      "Your saved jar couldn't be read, so here's a new one."
+    </p>
+  }
+}
+
+view LidOff() {
+  <header>
+    <h1>"Put the Lid On"</h1>
+    <p class="hint">"Plant a little world. How long can it run without being opened?"</p>
+    if keeper.record > 0 { <Record/> }
+    <FreshStarts/>
+  </header>
+  <Workbench/>
+  <div class="controls">
+    <Shading/>
+    <Turning/>
+  </div>
+}
+
+view LidOn() {
+  <header>
+    <h1 class="modest">"Put the Lid On"</h1>
+    <SealedDays/>
+  </header>
+  <div class="controls">
+    <Pacing/>
+    <Shading/>
+    <Turning/>
+  </div>
 }

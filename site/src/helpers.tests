@@ -1,4 +1,9 @@
+import json
 import test_tabs { BrowserTab, css, open_blank_tab }
+import time
+import ./rules/climate { Shade, Sill }
+import ./rules/jar { Jar }
+import ./rules/terrarium { Terrarium }
 
 // Painting is most of a test's work, so these tabs get few frames.
 pub fn first_visit() -> BrowserTab {
@@ -10,3 +15,33 @@ pub fn first_visit() -> BrowserTab {
 
 // The gravel, soil, water, moss, ferns, springtails and snails, as the workbench shows them.
 pub fn amounts(tab: BrowserTab) -> Text { tab.texts(css("li output")).join(" ") }
+
+// A woodland whose lid went on `days` of its own days ago, and which was last seen `absence` ago.
+pub fn woodland_after(
+  days: Int,
+  sill: Sill = :east,
+  shade: Shade = :bare,
+  absence: Duration = 0s,
+) -> Terrarium {
+  last_seen = (time.parse("2027-03-01T09:00:00Z") else panic("that's a valid time")) - absence
+  var terrarium = Terrarium(:woodland, 1, last_seen)
+  terrarium.jar.move_to(sill)
+  terrarium.jar.shade(shade)
+  terrarium.put_lid_on(last_seen)
+  terrarium.pass_hours(days * 24)
+  terrarium
+}
+
+pub fn return_to(terrarium: Terrarium) -> BrowserTab {
+  tab = open_blank_tab()
+  tab.set_frame_rate(1)
+  tab.store(:local, "terrarium", json.encode(terrarium))
+  tab.visit("/")
+  tab
+}
+
+pub fn saved_jar(tab: BrowserTab) -> Jar {
+  json.decode<Terrarium>(tab.stored(:local, "terrarium") else "").jar
+}
+
+pub fn days_shown(tab: BrowserTab) -> Text { tab.texts(css(".count strong")).join(" ") }

@@ -4,16 +4,32 @@ import storage
 import widgets/dialog
 import widgets/toasts
 import ./rules/census { Census }
-import ./rules/climate { Sill }
+import ./rules/climate { Shade, Sill }
+import ./rules/diary { Event }
 import ./rules/recipes { Recipe }
 import ./rules/tending { Change }
 import ./rules/terrarium { Terrarium }
+import ./rules/troubles { troubles_of }
+import ./rules/weather { hours_a_day }
+
+// On top of real time, the jar lives `hours` more at each `tick`.
+pub table Pace | label: Str   | meaning: Str                                      | hours: Int | tick: Duration {
+  real_time    | "Real time"  | "A day takes a day, as it does while you're away" | 0          | 1h
+  watch        | "Watch"      | "An hour a second"                                | 1          | 1s
+  time_lapse   | "Time lapse" | "Two days a second"                               | 12         | 250ms
+}
+
+pub var pace = Pace.watch
 
 var first_terrarium = Terrarium(:woodland, new_seed(), Clock.now())
-live saved = storage.slot("terrarium", @first_terrarium)
+live saved = storage.slot("terrarium", @first_terrarium, shows_notice: false)
 
 pub live jar = @saved.value.jar
 pub live census = Census(@jar.world)
+pub live troubles = troubles_of(@jar)
+pub live record = @saved.value.record
+pub live is_save_unreadable = @saved.is_unreadable
+pub live has_saving_failed = @saved.has_failed
 
 fn new_seed() -> u32 { u32(Random.below(1 << 32)) }
 
@@ -40,4 +56,72 @@ pub action ask_to_start_over(recipe: Recipe) {
 pub fn start_over(recipe: Recipe) {
   seed = new_seed()
   @saved.change(it => it.start_over(recipe, seed))
+}
+
+pub fn turn(panes: Int) { @saved.change(it => it.jar.turn(panes)) }
+
+pub fn shade(choice: Shade) { @saved.change(it => it.jar.shade(choice)) }
+
+pub fn put_lid_on() {
+  now = Clock.now()
+  @saved.change(it => it.put_lid_on(now))
+  @pace = :watch
+  Window.scroll("html", 0, 0)
+}
+
+pub action ask_to_lift_lid() {
+  skip if running
+
+  count = @jar.sealed_days().with_noun("sealed day", "sealed days")
+  detail = "Fresh air gets in and you can replant, but the count of {count} goes back to zero."
+  if await dialog.confirm(
+    "Lift the lid?",
+    detail: detail,
+    accept: "Lift it",
+    decline: "Leave it on",
+    is_destructive: true,
+  ) {
+    lift_lid()
+  }
+}
+
+pub fn lift_lid() { @saved.change(it => it.lift_lid()) }
+
+pub fn set_pace(choice: Pace) { @pace = choice }
+
+// Time is hurried along only while someone can see it.
+task hurry_time {
+  run while @jar.is_sealed() and @pace != :real_time and not ask_to_lift_lid.running
+  restart on @pace
+
+  loop {
+    await sleep(@pace.tick)
+    if Window.is_visible() { pass_hours(@pace.hours) }
+  }
+}
+
+// A loss ends a time lapse, so that there's a chance to save what's left.
+fn pass_hours(hours: Int) {
+  before = @census
+  @saved.change(it => it.pass_hours(hours))
+  for kind in @census.lost_since(before) {
+    toasts.show(Event.died_out(kind).in_words(), kind: :warning)
+    @pace = :watch
+  }
+}
+
+task follow_real_time {
+  run while @jar.is_sealed()
+
+  loop {
+    now = Clock.now()
+    if not @saved.value.is_caught_up(now) { welcome_back(@saved.change(it => it.catch_up(now))) }
+    await sleep(2s)
+  }
+}
+
+fn welcome_back(hours: Int) {
+  if hours < 2 { return }
+  absence = if hours < 48 { "{hours} hours" } else { "{hours / hours_a_day} days" }
+  toasts.show("Welcome back. The jar lived {absence} while you were away.", duration: 10s)
 }

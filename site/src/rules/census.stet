@@ -25,6 +25,10 @@ pub fn Census.count(self, kind: Kind) -> Int { @counts[Int(kind)] }
 
 pub fn Census.has_every_kind(self) -> Bool { @counts.all(count => count > 0) }
 
+pub fn Census.lost_since(self, earlier: Census) -> List<Kind> {
+  Kind.all.filter(kind => earlier.count(kind) > 0 and @count(kind) == 0)
+}
+
 pub fn Census.in_words(self) -> Text {
   living = Kind.all.filter(kind => @count(kind) > 0)
   if living.is_empty() { return "nothing alive" }

@@ -45,9 +45,7 @@ pub fn Diary.write_up(edit self, jar: Jar) {
   if days is 7 | 30 | 100 or days % 365 == 0 { @note(day, :milestone(days)) }
   for trouble in troubles_of(jar) { @note_if_news(day, :trouble(trouble)) }
   if today.count(:snails) > yesterday.count(:snails) { @note_if_news(day, :snail_hatched) }
-  for kind in Kind.all {
-    if yesterday.count(kind) > 0 and today.count(kind) == 0 { @note(day, :died_out(kind)) }
-  }
+  for kind in today.lost_since(yesterday) { @note(day, :died_out(kind)) }
 
   @count(today)
 }

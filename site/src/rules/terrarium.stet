@@ -57,6 +57,10 @@ pub fn Terrarium.pass_hours(edit self, hours: Int) {
   }
 }
 
+pub fn Terrarium.is_caught_up(self, now: Moment) -> Bool {
+  @caught_up_to <= now < @caught_up_to + 1h
+}
+
 // A sealed jar lives an hour for each real one, whether or not the page is open. This returns how
 // many it has just lived.
 pub fn Terrarium.catch_up(edit self, now: Moment) -> Int {

@@ -17,7 +17,11 @@ fn animate(canvas: HTMLCanvasElement) {
     aim(pen, canvas)
     scene.paint(pen, keeper.jar)
     now = await Window.next_frame()
-    scene.follow(keeper.jar, min(now - last_frame, 1000.0) / 1000.0, false)
+    scene.follow(
+      keeper.jar,
+      min(now - last_frame, 1000.0) / 1000.0,
+      keeper.pace == :time_lapse and keeper.jar.is_sealed(),
+    )
     last_frame = now
   }
 }

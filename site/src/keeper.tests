@@ -1,0 +1,110 @@
+import test_tabs { becomes_true, css, role, wait }
+import ./helpers { amounts, days_shown, first_visit, return_to, saved_jar, woodland_after }
+
+with test_tabs
+
+test "time starts when the lid goes on, at an hour a second" {
+  tab = first_visit()
+  wait(3s)
+  tab.click("Put the lid on")
+  expect tab.has_text(css(".conditions"), "Spring, clear · 10:00")
+  wait(13.5s)
+
+  // At night in early spring, the jar is as warm as the room.
+  expect tab.texts(css(".conditions")) == ["Spring, clear · 23:00 · 19 °C inside"]
+  wait(10s)
+  expect days_shown(tab) == "0"
+  wait(1s)
+  expect days_shown(tab) == "1" and tab.is_visible("day sealed")
+}
+
+test "a time lapse runs two days a second, and real time all but stops" {
+  tab = return_to(woodland_after(0))
+  tab.click("Time lapse")
+  wait(3.1s)
+  tab.click("Real time")
+  wait(5s)
+  expect days_shown(tab) == "6" and tab.has_text(css(".conditions"), "10:00")
+}
+
+test "turning and shading keep the count" {
+  tab = return_to(woodland_after(12))
+  for control in ["Turn left", "Half turn", "Turn right", "Turn right", "Lace"] {
+    tab.click(control)
+  }
+
+  tab.reload()
+  expect days_shown(tab) == "12"
+  expect saved_jar(tab).setting.turn == 9 and tab.attribute("Lace", "aria-pressed") == "true"
+}
+
+test "lifting the lid asks first, and then resets the count but not the record" {
+  tab = return_to(woodland_after(12))
+  tab.click("Time lapse")
+  tab.click("Lift the lid")
+  wait(2s)
+  expect tab.has_text(css("dialog"), "the count of 12 sealed days")
+  tab.click("Leave it on")
+  expect days_shown(tab) == "12" and not tab.is_visible("Add snail")
+  tab.click("Lift the lid")
+  tab.click("Lift it")
+  expect tab.is_visible("Add snail")
+  tab.click("Put the lid on")
+  expect days_shown(tab) == "0"
+  expect tab.texts(css(".record")) == ["Best with all four kinds alive: 12 days"]
+}
+
+test "the jar lives on between visits, and a reload doesn't count that twice" {
+  tab = return_to(woodland_after(2, absence: 75h))
+  expect days_shown(tab) == "5"
+  expect tab.is_visible("Welcome back. The jar lived 3 days while you were away.")
+  tab.reload()
+  expect days_shown(tab) == "5"
+}
+
+test "a hidden tab keeps real time, even in a time lapse" {
+  tab = return_to(woodland_after(0))
+  tab.click("Time lapse")
+  tab.hide()
+  wait(30s)
+  expect saved_jar(tab).hour == 10
+}
+
+test "a loss is announced, and ends the time lapse" {
+  tab = return_to(woodland_after(14, sill: :north, shade: :linen))
+  expect tab.has_text(css(".verdict"), "The air is going stale.")
+  tab.click("Time lapse")
+  expect becomes_true(15s, () => tab.attribute("Watch", "aria-pressed") == "true")
+  expect tab.has_text(css(".toast"), "The last snail died.")
+}
+
+test "two tabs look after the same jar" {
+  (one, other) = (first_visit(), first_visit())
+  one.click("Add snail")
+  other.click("Add fern")
+  expect amounts(one) == "2 2 66% 24 4 18 3"
+  other.click("Put the lid on")
+  sealed = saved_jar(one).world
+  one.click("Time lapse")
+  wait(2.1s)
+  expect days_shown(one) == "4" and days_shown(other) == "4"
+  expect saved_jar(other).world.carbon() == sealed.carbon()
+}
+
+test "a damaged save gives a new jar, and says so" {
+  tab = first_visit()
+  tab.store(:local, "terrarium", `{"jar":7}`)
+  tab.reload()
+  expect amounts(tab) == "2 2 66% 24 3 18 2"
+  expect tab.has_text(css(".alert"), "couldn't be read")
+}
+
+test "the jar still runs if it can't be saved, and says so" {
+  tab = first_visit()
+  tab.set_storage_full(true)
+  tab.click("Put the lid on")
+  tab.click("Time lapse")
+  wait(2.1s)
+  expect days_shown(tab) == "4"
+  expect tab.has_text(css(".alert"), "isn't saving")
+}

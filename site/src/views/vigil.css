@@ -1,0 +1,27 @@
+.count { display: flex; align-items: center; gap: 0.8rem }
+
+.count strong {
+  color: var(--primary-text);
+  font: 700 3.6rem / 1 var(--font-heading);
+  font-variant-numeric: lining-nums tabular-nums;
+}
+
+.control {
+  display: grid;
+  grid-template-columns: 3.2rem minmax(0, 1fr);
+  align-items: center;
+}
+
+.verdict {
+  flex: 1;
+  padding-inline-start: 0.7rem;
+  border-inline-start: 3px solid var(--primary);
+  color: var(--muted-foreground);
+  font-size: 0.8rem;
+  line-height: 1.3;
+}
+
+.verdict.troubled { border-color: #d9822b }
+.verdict strong { display: block; color: var(--foreground); font-size: 0.875rem }
+
+.lid { flex: none; min-height: 2.75rem }
