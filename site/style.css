@@ -71,11 +71,14 @@ h2 { font-size: 1.1rem }
 
 .swatch-gravel { --swatch: #a39d94 }
 .swatch-soil { --swatch: #74513a }
-.swatch-water { --swatch: #4f9fcb }
+.swatch-air { --swatch: #a5d2e0 }
+.swatch-litter { --swatch: #d9b23f }
+.swatch-mold { --swatch: #9d93ad }
+.swatch-water, .swatch-glass { --swatch: #4f9fcb }
 .swatch-moss { --swatch: #8dbf45 }
 .swatch-fern, .swatch-ferns { --swatch: #2f8a52 }
 .swatch-springtails { --swatch: #c9b27c }
-.swatch-snail, .swatch-snails { --swatch: #dd8545 }
+.swatch-snail, .swatch-snails, .swatch-animals { --swatch: #dd8545 }
 
 @media (max-width: 52rem) and (orientation: portrait), (max-width: 40rem) {
   html { scroll-padding-top: 48dvh }

@@ -2,6 +2,7 @@ import widgets/dialog
 import widgets/toasts
 import widgets/tooltips
 import ./keeper
+import ./views/readings { Readings }
 import ./views/stage { Stage }
 import ./views/vigil { LidButton, Pacing, Record, SealedDays, Shading, Turning, Verdict }
 import ./views/workbench { FreshStarts, Workbench }
@@ -63,4 +64,5 @@ view LidOn() {
     <Shading/>
     <Turning/>
   </div>
+  <Readings/>
 }

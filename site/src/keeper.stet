@@ -27,6 +27,7 @@ live saved = storage.slot("terrarium", @first_terrarium, shows_notice: false)
 pub live jar = @saved.value.jar
 pub live census = Census(@jar.world)
 pub live troubles = troubles_of(@jar)
+pub live diary = @saved.value.diary
 pub live record = @saved.value.record
 pub live is_save_unreadable = @saved.is_unreadable
 pub live has_saving_failed = @saved.has_failed
