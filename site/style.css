@@ -30,7 +30,7 @@
 .notebook {
   display: flex;
   flex-direction: column;
-  gap: 1rem;
+  gap: 1.15rem;
   min-width: 0;
   padding: 1.25rem 1.5rem 0;
 }
@@ -51,7 +51,10 @@
 
 h1 { font-size: 1.9rem }
 h1.modest { color: var(--muted-foreground); font-size: 1rem }
-h2 { font-size: 1.1rem }
+h2 { font: 700 1.15rem / 1.3 var(--font-heading) }
+
+.notebook :is(h1, h2, p) { margin: 0 }
+.notebook > header { display: grid; gap: 0.4rem }
 
 .hint { color: var(--muted-foreground); font-size: 0.8rem }
 

@@ -112,11 +112,12 @@ fn pass_hours(hours: Int) {
 }
 
 task follow_real_time {
-  run while @jar.is_sealed()
-
   loop {
     now = Clock.now()
-    if not @saved.value.is_caught_up(now) { welcome_back(@saved.change(it => it.catch_up(now))) }
+    if @jar.is_sealed() and not @saved.value.is_caught_up(now) {
+      welcome_back(@saved.change(it => it.catch_up(now)))
+    }
+
     await sleep(2s)
   }
 }

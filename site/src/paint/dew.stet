@@ -52,6 +52,7 @@ fn paint_pane(pen: Pen, ground: Level, pane: Int, units: Units) {
   bearing = ground.turn + F64(pane * degrees_per_pane)
   wetness = ramp(F64(units), 0.0, 1.3 * F64(heavy_beads))
   middle = on_plan(bearing, inner_radius)
+  mist = if side_of(bearing) == :near { 0.12 } else { 0.26 }
   glow(
     pen,
     middle.x,
@@ -59,7 +60,7 @@ fn paint_pane(pen: Pen, ground: Level, pane: Int, units: Units) {
     26.0 + middle.y.abs() * 0.25,
     135.0,
     Color(0xf4fbff),
-    0.3 * wetness,
+    mist * wetness,
   )
 
   var scatter = Scatter("beads", number: pane)

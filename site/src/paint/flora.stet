@@ -114,16 +114,16 @@ pub fn paint_fern(pen: Pen, stamps: Stamps, world: World, level: Level, spot: Sp
   at = level.project(place_of(spot))
   growth = growth_of(:fern, carbon)
   var scatter = Scatter("fern", number: spot)
-  for i in 0..min(4 + carbon / 200, 12) {
+  for i in 0..min(3 + carbon / 250, 10) {
     outward = on_plan(level.turn + F64(i + spot) * 137.5, 1.0).x
 
     // Fronds lean away from glass that they'd otherwise poke through.
-    lean = outward * scatter.between(0.25, 0.75) - 0.3 * at.x / inner_radius
-    size = growth * scatter.between(0.75, 1.25)
+    lean = outward * scatter.between(0.15, 0.65) - 0.3 * at.x / inner_radius
+    size = growth * scatter.between(0.8, 1.5)
     pen.save()
     pen.translate(at.x, at.y)
     pen.rotate(lean + 0.014 * (breeze * 0.9 + F64(i + spot)).sin())
-    pen.scale(size * if outward < 0.0 { -0.85 } else { 0.85 }, size)
+    pen.scale(size * if outward < 0.0 { -0.7 } else { 0.7 }, size)
     stamps.frond.stamp(pen, withering_of(:fern, moisture), -40.0, -250.0, 170.0, 250.0)
     pen.restore()
   }

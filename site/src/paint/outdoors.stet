@@ -10,22 +10,28 @@ import ./motion { Motion }
 const night = Color(0x1a2550)
 
 // `daylight` goes from 0 to 1. `arc` is -1 at sunrise, 0 at noon and 1 at sunset.
-pub data Sky { daylight: F64, arc: F64, weather: Weather, season: Season, seconds: F64 }
+pub data Sky {
+  daylight: F64,
+  arc: F64,
+  sunniness: F64,
+  weather: Weather,
+  season: Season,
+  seconds: F64,
+}
 
 pub fn Sky.new(jar: Jar, motion: Motion) -> Sky {
   arc = (motion.hour - 12.0) * 60.0 / F64(half_daylight(jar.day()))
   Sky {
     daylight: ramp(arc.abs(), 1.25, 0.75),
     arc,
+    sunniness: motion.sunniness,
     weather: weather_on(jar.day(), jar.seed),
     season: season_on(jar.day()),
     seconds: motion.seconds,
   }
 }
 
-pub fn Sky.sunniness(self) -> F64 { ramp(F64(@weather.sunshine), 0.0, 100.0) }
-
-fn Sky.lit(self, color: Color) -> Text { night.toward(color, 0.15 + 0.85 * @daylight).css() }
+fn Sky.lit(self, color: Color) -> Text { night.toward(color, 0.25 + 0.75 * @daylight).css() }
 
 pub fn Sky.paint(self, pen: Pen, sill: Sill) {
   @paint_air(pen)
@@ -38,7 +44,7 @@ pub fn Sky.paint(self, pen: Pen, sill: Sill) {
 
 fn Sky.paint_air(self, pen: Pen) {
   dusk = ramp((@arc.abs() - 0.95).abs(), 0.35, 0.0)
-  zenith = Color(0x9aa9b5).toward(Color(0x6fb4e0), @sunniness())
+  zenith = Color(0x9aa9b5).toward(Color(0x6fb4e0), @sunniness)
   horizon = if @weather == :heatwave { Color(0xffe9b0) } else { Color(0xe4f1ee) }
   colors = [
     Color(0x0d1433).toward(zenith, @daylight).css(),
@@ -49,7 +55,7 @@ fn Sky.paint_air(self, pen: Pen) {
 }
 
 fn Sky.paint_moon_and_stars(self, pen: Pen) {
-  shine = (1.0 - @daylight) * @sunniness()
+  shine = (1.0 - @daylight) * @sunniness
   if shine == 0.0 { return }
   pale = Color(0xfff8dc)
   var scatter = Scatter("stars")
@@ -71,7 +77,7 @@ fn Sky.paint_moon_and_stars(self, pen: Pen) {
 fn Sky.paint_sun(self, pen: Pen, sill: Sill) {
   x = if sill == :south { @arc * 380.0 } else { F64(sill.sun_bearing) * 3.7 + @arc * 70.0 }
   y = -220.0 - 370.0 * (@arc * pi / 2.0).cos()
-  shine = @daylight * @sunniness()
+  shine = @daylight * @sunniness
   glow(pen, x, y, 190.0, 190.0, Color(0xfff0b8), 0.75 * shine)
   disc(pen, x, y, 30.0, Color(0xfffbe6).css(alpha: shine))
 }
@@ -79,11 +85,13 @@ fn Sky.paint_sun(self, pen: Pen, sill: Sill) {
 fn Sky.paint_clouds(self, pen: Pen) {
   color = night.toward(Color(0xffffff), 0.2 + 0.8 * @daylight)
   var scatter = Scatter("clouds")
-  for _ in 0..if @sunniness() < 1.0 { 14 } else { 5 } {
+  for i in 0..14 {
+    alpha = if i < 5 { 0.8 } else { 1.0 - @sunniness }
+    if alpha < 0.01 { break }
     x = (scatter.between(0.0, 1000.0) + @seconds * scatter.between(3.0, 8.0)) % 1000.0 - 500.0
     (y, size) = (scatter.between(-680.0, -340.0), scatter.between(70.0, 130.0))
-    glow(pen, x, y, size, size * 0.2, color, 0.8)
-    glow(pen, x + size * 0.15, y - size * 0.12, size * 0.5, size * 0.22, color, 0.8)
+    glow(pen, x, y, size, size * 0.2, color, alpha)
+    glow(pen, x + size * 0.15, y - size * 0.12, size * 0.5, size * 0.22, color, alpha)
   }
 }
 

@@ -96,7 +96,7 @@ fn paint_sill(pen: Pen) {
 
 // The jar's shadow falls away from the sun.
 fn paint_sunlight(pen: Pen, setting: Setting, sky: Sky) {
-  strength = sky.daylight * sky.sunniness() * F64(setting.sill.sun * setting.shade.passes) / 8000.0
+  strength = sky.daylight * sky.sunniness * F64(setting.sill.sun * setting.shade.passes) / 8000.0
   slant = -(F64(setting.sill.sun_bearing) + sky.arc * 50.0)
   glow(pen, -slant, 5.0, 560.0, 92.0, Color(0xfff1c2), 0.8 * strength)
   glow(pen, slant, 26.0, 270.0, 76.0, Color(0x3a2a14), 0.7 * strength)

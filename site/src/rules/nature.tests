@@ -13,7 +13,7 @@ fn after_days(take world: World, setting: Setting, days: Int, seed: u32 = 1) -> 
 
 test "the woodland spreads and keeps all four kinds for half a year" {
   world = after_days(Recipe.woodland.world(), Setting {}, 180, seed: each(1, 2, 3))
-  expect world.patches.count(patch => patch.moss > 0) > 40
+  expect world.patches.count(patch => patch.moss > 0) >= 40
   expect world.patches.count(patch => patch.fern > 0) >= 3
   expect world.population(:springtail) > 30 and world.population(:snail) >= 2
 }

@@ -1,5 +1,5 @@
 // What a person can put into the jar or take out of it.
-import ./layout { Spot, ring_count, ring_of, spots }
+import ./layout { Spot, lean, ring_count, ring_of, spots }
 import ./species { Species }
 import ./world { Patch, World, most_scoops }
 
@@ -98,7 +98,7 @@ fn plant_fern(edit world: World, spot: Spot) {
 }
 
 // Every spot, in an order that jumps about the jar.
-const scattered: List<Spot> = spots.map(spot => (spot * 23 + 8) % spots.size)
+const scattered: List<Spot> = spots.map(spot => (spot * 23 + 18) % spots.size)
 
 fn spot_for_moss(world: World) -> Spot {
   bare = scattered.filter(spot => world.patches[spot].moss == 0)
@@ -111,6 +111,12 @@ fn spot_for_fern(world: World) -> Spot {
   clear.min_by(spot => ring_of(spot) == ring_count) else fail Refusal.no_room
 }
 
+// Animals go where they can be seen.
+fn spot_for_animal(world: World) -> Spot {
+  in_front = scattered.filter(spot => lean(spot, 180) > 40)
+  in_front[world.next_id % in_front.size]
+}
+
 fn planted(world: World, chosen: Spot?, is_planted: fn(Patch) -> Bool) -> Spot {
   scattered.last_where(spot => spot == (chosen else spot) and is_planted(world.patches[spot]))
     else fail Refusal.none_left
@@ -119,7 +125,7 @@ fn planted(world: World, chosen: Spot?, is_planted: fn(Patch) -> Bool) -> Spot {
 fn release(edit world: World, species: Species, count: Int, chosen: Spot?) {
   room = species.habits.most - world.population(species)
   if room <= 0 { fail Refusal.no_room }
-  spot = chosen else scattered[world.next_id % scattered.size]
+  spot = chosen else spot_for_animal(world)
   for _ in 0..min(count, room) { world.welcome(species, spot, species.habits.grown) }
 }
 

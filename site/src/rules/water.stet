@@ -41,13 +41,15 @@ fn evaporate(edit world: World, climate: Climate) {
   }
 }
 
+// The sun dries the glass that it shines on, even in damp air.
 fn clear_warm_glass(edit world: World, climate: Climate) {
   claim same_matter(old world, world)
 
   vapor = world.air.vapor
   for pane in 0..pane_count {
     dryness = saturation(climate.glass_warmth(pane)) - vapor
-    transfer(edit world.beads[pane], edit world.air.vapor, dryness / pane_count)
+    sunned = if is_on_cool_side(pane, climate) { 0 } else { climate.sun / 4 }
+    transfer(edit world.beads[pane], edit world.air.vapor, max(dryness / pane_count, sunned))
   }
 }
 
