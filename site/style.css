@@ -25,6 +25,24 @@
   display: block;
   width: 100%;
   height: 100%;
+  outline-offset: -3px;
+  cursor: grab;
+  touch-action: pan-y pinch-zoom;
+}
+
+.stage canvas:active { cursor: grabbing }
+
+#stage-help {
+  position: absolute;
+  inset: auto 0 0.4rem;
+  width: fit-content;
+  margin: 0 auto;
+  padding: 0.1rem 0.7rem;
+  border-radius: 1rem;
+  background: rgb(45 30 15 / 0.75);
+  color: #fff8ea;
+  font-size: 0.75rem;
+  pointer-events: none;
 }
 
 .notebook {

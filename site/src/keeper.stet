@@ -63,14 +63,18 @@ pub fn turn(panes: Int) { @saved.change(it => it.jar.turn(panes)) }
 
 pub fn shade(choice: Shade) { @saved.change(it => it.jar.shade(choice)) }
 
-pub fn put_lid_on() {
+pub fn handle_lid() {
+  if @jar.is_sealed() { ask_to_lift_lid() } else { put_lid_on() }
+}
+
+fn put_lid_on() {
   now = Clock.now()
   @saved.change(it => it.put_lid_on(now))
   @pace = :watch
   Window.scroll("html", 0, 0)
 }
 
-pub action ask_to_lift_lid() {
+action ask_to_lift_lid() {
   skip if running
 
   count = @jar.sealed_days().with_noun("sealed day", "sealed days")

@@ -1,9 +1,9 @@
 // The layers of gravel and soil. Soil is darker where it's damper.
 import browser
 import math { pi }
-import ../rules/layout { degrees_per_pane, pane_count, spot_below, spots }
+import ../rules/layout { Spot, degrees_per_pane, pane_count, spot_below, spots }
 import ../rules/world { World }
-import ./brush { Color, Pen, Scatter, glow, oval, ramp }
+import ./brush { Color, Pen, Scatter, glow, outline, oval, ramp }
 import ./space { Level, floor_y, gravel_y, ground_y, inner_radius, on_plan, place_of, tilt }
 
 const dry_soil = Color(0xb89468)
@@ -18,9 +18,14 @@ pub fn paint_ground(pen: Pen, world: World, turn: F64) {
   }
 }
 
-pub fn soil_color(moisture: Int) -> Color {
-  dry_soil.toward(wet_soil, ramp(F64(moisture), 20.0, 90.0))
+pub fn paint_marker(pen: Pen, level: Level, spot: Spot) {
+  point = level.project(place_of(spot))
+  oval(pen, point.x, point.y, 27.0, 27.0 * tilt, "rgb(255 250 210 / 0.1)")
+  outline(pen, 5.0, "rgb(0 0 0 / 0.35)")
+  outline(pen, 2.5, "#fff6c4")
 }
+
+fn soil_color(moisture: Int) -> Color { dry_soil.toward(wet_soil, ramp(F64(moisture), 20.0, 90.0)) }
 
 // Traces the side of a layer, as it's seen through the near glass.
 fn trace_layer(pen: Pen, bottom: F64, top: F64) {

@@ -3,7 +3,7 @@ import browser
 import math { pi, tau }
 import ./brush { Pen, blend, disc, outline }
 import ./motion { Motion }
-import ./space { mouth_y, neck_radius, neck_y, on_plan, tilt }
+import ./space { lid_lift, mouth_y, neck_radius, neck_y, on_plan, tilt }
 
 const lid_radius: F64 = neck_radius + 7.0
 const lid_depth = 30.0
@@ -15,7 +15,7 @@ pub fn paint_lid(pen: Pen, motion: Motion) {
   pen.save()
   pen.translate(
     26.0 * lifted,
-    mouth_y + 16.0 - lifted * (78.0 + 4.0 * (motion.seconds * 1.4).sin()),
+    mouth_y + 16.0 - lifted * (lid_lift + 4.0 * (motion.seconds * 1.4).sin()),
   )
   pen.rotate(0.11 * lifted)
   paint_rim(pen, motion.turn + 60.0 * motion.lid)

@@ -34,7 +34,7 @@ pub fn Scene.follow(edit self, jar: Jar, seconds: F64, is_time_lapse: Bool) {
   @critters.follow(jar.world.animals, @motion.seconds, seconds)
 }
 
-pub fn Scene.paint(self, pen: Pen, jar: Jar) {
+pub fn Scene.paint(self, pen: Pen, jar: Jar, marked: Spot?) {
   level = Level { y: ground_y(jar.world), turn: @motion.turn }
   sky = Sky(jar, @motion)
   room.paint_room(pen, jar.setting, sky, @motion)
@@ -46,6 +46,7 @@ pub fn Scene.paint(self, pen: Pen, jar: Jar) {
   @dew.paint(pen, level, :far)
   ground.paint_ground(pen, jar.world, @motion.turn)
   @paint_life(pen, jar.world, level)
+  if marked is some(spot) { ground.paint_marker(pen, level, spot) }
   @dew.paint(pen, level, :near)
   pen.restore()
 

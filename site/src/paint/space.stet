@@ -14,6 +14,9 @@ pub const neck_y = -432.0
 pub const mouth_y = -462.0
 pub const floor_y = -8.0
 
+// An open lid hovers this far above the jar.
+pub const lid_lift = 78.0
+
 // A level circle looks this much less tall than it's wide.
 pub const tilt = 0.34
 
@@ -34,6 +37,11 @@ pub fn Camera.origin(self) -> Point {
 }
 
 pub fn Camera.to_picture(self, pixel: Point) -> Point { (pixel - @origin()) / @scale() }
+
+pub fn is_on_lid(point: Point, is_sealed: Bool) -> Bool {
+  middle_y = if is_sealed { mouth_y } else { mouth_y - lid_lift }
+  point.x.abs() < neck_radius + 20.0 and (point.y - middle_y).abs() < 65.0
+}
 
 pub fn gravel_y(world: World) -> F64 { floor_y - 19.0 * F64(world.gravel) }
 

@@ -3,11 +3,20 @@ import browser
 import ../keeper
 import ../paint/brush { Pen }
 import ../paint/scene { Scene }
-import ../paint/space { Camera }
+import ../paint/space { Camera, Level, Point, ground_y, is_on_lid }
 import ../rules/census { Census }
+import ../rules/layout { Spot, degrees_per_pane, patch_count }
+import ./close_up { CloseUp }
+import ./gesture { Gesture }
 
 // A sharper canvas than this costs more than it shows.
 const most_pixel_ratio = 2.0
+
+var gesture: Gesture? = none
+var chosen: Spot? = none
+
+// A jar with no soil has no patches to look at.
+live marked = if keeper.jar.world.soil > 0 { @chosen } else { none }
 
 fn animate(canvas: HTMLCanvasElement) {
   pen = canvas.get_context("2d") else return
@@ -15,7 +24,7 @@ fn animate(canvas: HTMLCanvasElement) {
   var last_frame = await Window.next_frame()
   loop {
     aim(pen, canvas)
-    scene.paint(pen, keeper.jar)
+    scene.paint(pen, keeper.jar, @marked)
     now = await Window.next_frame()
     scene.follow(
       keeper.jar,
@@ -38,14 +47,67 @@ fn aim(pen: Pen, canvas: HTMLCanvasElement) {
   pen.set_transform(scale, 0, 0, scale, origin.x, origin.y)
 }
 
+fn point_of(event: PointerEvent) -> Point {
+  Camera { width: event.width, height: event.height }.to_picture(Point { x: event.x, y: event.y })
+}
+
+fn press(event: PointerEvent) {
+  if event.button == 0 { @gesture = Gesture(event.id, point_of(event).x) }
+}
+
+fn drag(event: PointerEvent) {
+  var held = @gesture else return
+  if held.pointer != event.id { return }
+  panes = held.move_to(point_of(event).x)
+  @gesture = held
+  if panes != 0 { keeper.turn(panes) }
+}
+
+fn release(event: PointerEvent) {
+  held = @gesture else return
+  if held.pointer != event.id { return }
+  @gesture = none
+  if held.is_tap { touch(point_of(event)) }
+}
+
+fn touch(point: Point) {
+  if is_on_lid(point, keeper.jar.is_sealed()) { return keeper.handle_lid() }
+  turn = F64(keeper.jar.setting.turn * degrees_per_pane)
+  @chosen = Level { y: ground_y(keeper.jar.world), turn }.spot_at(point)
+}
+
+fn step_through_patches(step: Int) {
+  @chosen = if @chosen is some(spot) { (spot + step).floor_mod(patch_count) } else { 0 }
+}
+
 pub view Stage() {
   live lid = if keeper.jar.is_sealed() { "A sealed" } else { "An open" }
 
-  <div class="stage">
+  <div class="stage" on.keydown.escape={@chosen = none}>
     <canvas
       role="img"
       aria-label="{@lid} jar with {Census(keeper.jar.world).in_words()}"
+      aria-describedby="stage-help"
+      tabindex="0"
+      on.pointerdown={press(event)}
+      on.pointermove={drag(event)}
+      on.pointerup={release(event)}
+      on.pointercancel={@gesture = none}
+      on.keydown.left.prevent={keeper.turn(1)}
+      on.keydown.right.prevent={keeper.turn(-1)}
+      on.keydown.down.prevent={step_through_patches(1)}
+      on.keydown.up.prevent={step_through_patches(-1)}
       on.mount={await animate(element)}
     ></canvas>
+    <p id="stage-help">
+      "Drag to turn the jar. "
+      if keeper.jar.is_sealed() {
+        "Tap the ground for a closer look."
+      } else {
+        "Tap the ground to plant there."
+      }
+      <span class="sr-only">"Or use the arrow keys."</span>
+    </p>
+    if @marked is some(spot) { <CloseUp spot={spot} on.close={@chosen = none}/> }
   </div>
 }

@@ -100,11 +100,7 @@ pub view Verdict() {
 pub view LidButton() {
   live is_sealed = keeper.jar.is_sealed()
 
-  <button
-    class="lid"
-    class.primary={not @is_sealed}
-    on.click={if @is_sealed { keeper.ask_to_lift_lid() } else { keeper.put_lid_on() }}
-  >
+  <button class="lid" class.primary={not @is_sealed} on.click={keeper.handle_lid()}>
     if @is_sealed { "Lift the lid" } else { "Put the lid on" }
   </button>
 }

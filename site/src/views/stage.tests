@@ -1,0 +1,113 @@
+import test_tabs { BrowserTab, TestColor, css, wait }
+import ../helpers { days_shown, first_visit, return_to, saved_jar, woodland_after }
+import ../rules/jar { Jar }
+import ../rules/layout { lean, spots }
+import ../rules/world { World }
+
+with test_tabs
+
+const picture = css("canvas")
+
+// At this size the picture is drawn to scale, with the middle of the jar's base at (400, 637). The
+// woodland's ground is 90 above that.
+fn to_scale(tab: BrowserTab) -> BrowserTab {
+  tab.resize(1216, 770)
+  wait(1s)
+  tab
+}
+
+fn tap(tab: BrowserTab, x: F64, y: F64) {
+  tab.point_at(picture, x, y)
+  tab.pointer_down()
+  tab.pointer_up()
+}
+
+fn brightness(color: TestColor) -> Int { color.r + color.g + color.b }
+
+fn showing(world: World) -> BrowserTab {
+  var terrarium = woodland_after(0)
+  terrarium.jar = Jar(world, 1)
+  to_scale(return_to(terrarium))
+}
+
+test "dragging turns the jar, and isn't also a tap" {
+  tab = to_scale(return_to(woodland_after(3)))
+  tab.point_at(picture, 480.0, 547.0)
+  tab.pointer_down()
+  tab.point_at(picture, 420.0, 547.0)
+  tab.point_at(picture, 317.0, 547.0)
+  tab.pointer_up()
+  tab.point_at(picture, 100.0, 547.0)
+  expect saved_jar(tab).setting.turn == 3
+  expect tab.count(css("aside")) == 0 and days_shown(tab) == "3"
+}
+
+test "a touch that's interrupted does nothing more" {
+  tab = to_scale(return_to(woodland_after(3)))
+  tab.finger_down(picture, 400.0, 547.0)
+  tab.cancel_touch()
+  tab.point_at(picture, 100.0, 547.0)
+  expect saved_jar(tab).setting.turn == 0 and tab.count(css("aside")) == 0
+}
+
+test "moss is planted, and drawn, where a turned jar was tapped" {
+  tab = showing(World { gravel: 2, soil: 2 })
+  tab.click("Half turn")
+  wait(2s)
+  tap(tab, 488.0, 547.0)
+  expect tab.is_visible("Dry ground, 0%") and tab.is_visible("Nothing is here.")
+  for _ in 0..10 { tab.click("Add water") }
+  tab.click("Put moss here")
+  wait(1s)
+  expect saved_jar(tab).world.patches[16].moss == 240
+  mossy = tab.color_at(picture, 488.0, 542.0)
+  expect mossy.g > mossy.r
+
+  tab.click("Put snail here")
+  expect tab.is_visible("Moist ground, 60%")
+  expect tab.is_visible("Here: moss (48% grown), 1 contented snail.")
+  tab.click("Take snail from here")
+  tab.click("Take moss from here")
+  wait(1s)
+  bare = tab.color_at(picture, 488.0, 542.0)
+  expect bare.r > bare.g
+}
+
+test "damp soil is drawn darker, and turns with the jar" {
+  var world = World { gravel: 2, soil: 2 }
+  for spot in spots.filter(spot => lean(spot, 90) > 0) { world.patches[spot].water = 900 }
+  tab = showing(world)
+  expect brightness(tab.color_at(picture, 290.0, 547.0))
+    > brightness(tab.color_at(picture, 510.0, 547.0)) + 100
+  tab.click("Half turn")
+  wait(2s)
+  expect brightness(tab.color_at(picture, 510.0, 547.0))
+    > brightness(tab.color_at(picture, 290.0, 547.0)) + 100
+}
+
+test "a sealed jar's patch can be looked at, but not changed" {
+  tab = to_scale(first_visit())
+  tap(tab, 400.0, 547.0)
+  expect tab.is_visible("Put snail here")
+  tab.click("Put the lid on")
+  expect tab.is_visible("Moist ground, 66%") and not tab.is_visible("Put snail here")
+  tab.click("Close")
+  expect tab.count(css("aside")) == 0
+}
+
+test "tapping the lid puts it on, and tapping it again only asks" {
+  tab = to_scale(first_visit())
+  tap(tab, 400.0, 100.0)
+  tap(tab, 400.0, 160.0)
+  tab.click("Leave it on")
+  expect saved_jar(tab).is_sealed()
+}
+
+test "the arrow keys turn the jar and go from patch to patch" {
+  tab = showing(World { soil: 1 })
+  for key in ["left", "left", "right", "down", "down", "down", "up"] { tab.press_in(picture, key) }
+  tab.click("Put fern here")
+  expect saved_jar(tab).setting.turn == 1 and saved_jar(tab).world.patches[1].fern > 0
+  tab.press("escape")
+  expect tab.count(css("aside")) == 0
+}
