@@ -6,6 +6,9 @@ import ../rules/weather { hours_a_day, weather_on }
 // While days race by, the picture keeps to this hour, since day and night would flash.
 const time_lapse_hour = 11.0
 
+// A calm picture has no movement that's just for show, such as swaying fronds or falling rain.
+pub data Manner { is_time_lapse: Bool = false, is_calm: Bool = false }
+
 // `turn` is in degrees and `hour` is the time of day. `lid` and `blind` go from 0, when they're up,
 // to 1.
 pub data Motion { seconds: F64 = 0.0, turn: F64, hour: F64, lid: F64, blind: F64, sunniness: F64 }
@@ -20,10 +23,10 @@ pub fn Motion.new(jar: Jar) -> Motion {
   }
 }
 
-pub fn Motion.follow(edit self, jar: Jar, seconds: F64, is_time_lapse: Bool) {
+pub fn Motion.follow(edit self, jar: Jar, seconds: F64, manner: Manner) {
   goal = Motion(jar)
-  hour = if is_time_lapse { time_lapse_hour } else { goal.hour }
-  @seconds += seconds
+  hour = if manner.is_time_lapse { time_lapse_hour } else { goal.hour }
+  if not manner.is_calm { @seconds += seconds }
   @turn += shortest_way(@turn, goal.turn, 360.0) * easing(12.0, seconds)
   @hour = (@hour + shortest_way(@hour, hour, 24.0) * easing(1.3, seconds) + 24.0) % 24.0
   @sunniness += (goal.sunniness - @sunniness) * easing(1.5, seconds)

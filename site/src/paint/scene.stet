@@ -11,7 +11,7 @@ import ./flora { Stamps }
 import ./glass
 import ./ground
 import ./lid
-import ./motion { Motion }
+import ./motion { Manner, Motion }
 import ./outdoors { Sky }
 import ./room
 import ./space { Level, Point, ground_y, place_of }
@@ -28,8 +28,8 @@ pub fn Scene.new(jar: Jar) -> Scene {
   }
 }
 
-pub fn Scene.follow(edit self, jar: Jar, seconds: F64, is_time_lapse: Bool) {
-  @motion.follow(jar, seconds, is_time_lapse)
+pub fn Scene.follow(edit self, jar: Jar, seconds: F64, manner: Manner) {
+  @motion.follow(jar, seconds, manner)
   @dew.follow(jar.world, seconds)
   @critters.follow(jar.world.animals, @motion.seconds, seconds)
 }

@@ -2,6 +2,7 @@
 import browser
 import ../keeper
 import ../paint/brush { Pen }
+import ../paint/motion { Manner }
 import ../paint/scene { Scene }
 import ../paint/space { Camera, Level, Point, ground_y, is_on_lid }
 import ../rules/census { Census }
@@ -11,6 +12,10 @@ import ./gesture { Gesture }
 
 // A sharper canvas than this costs more than it shows.
 const most_pixel_ratio = 2.0
+
+// The page may be left open all day, so it paints about 30 frames a second unless it's being
+// dragged.
+const idle_frame_ms = 28.0
 
 var gesture: Gesture? = none
 var chosen: Spot? = none
@@ -22,21 +27,23 @@ fn animate(canvas: HTMLCanvasElement) {
   pen = canvas.get_context("2d") else return
   var scene = Scene(keeper.jar)
   var last_frame = await Window.next_frame()
+  paint(pen, canvas, scene)
   loop {
-    aim(pen, canvas)
-    scene.paint(pen, keeper.jar, @marked)
     now = await Window.next_frame()
-    scene.follow(
-      keeper.jar,
-      min(now - last_frame, 1000.0) / 1000.0,
-      keeper.pace == :time_lapse and keeper.jar.is_sealed(),
-    )
+    if now - last_frame < idle_frame_ms and @gesture is none { continue }
+    manner = Manner {
+      is_time_lapse: keeper.pace == :time_lapse and keeper.jar.is_sealed(),
+      is_calm: Window.matches_media("(prefers-reduced-motion: reduce)"),
+    }
+
+    scene.follow(keeper.jar, min(now - last_frame, 1000.0) / 1000.0, manner)
+    paint(pen, canvas, scene)
     last_frame = now
   }
 }
 
-// Sizes the canvas to its place on the page, and sets the pen to the picture's coordinates.
-fn aim(pen: Pen, canvas: HTMLCanvasElement) {
+// Sizes the canvas to its place on the page, and paints it in the picture's coordinates.
+fn paint(pen: Pen, canvas: HTMLCanvasElement, scene: Scene) {
   camera = Camera { width: F64(canvas.client_width), height: F64(canvas.client_height) }
   ratio = min(window.device_pixel_ratio, most_pixel_ratio)
   width = (camera.width * ratio).to_int_clamped(1, 8192)
@@ -45,6 +52,7 @@ fn aim(pen: Pen, canvas: HTMLCanvasElement) {
   if canvas.height != height { canvas.height = height }
   (scale, origin) = (camera.scale() * ratio, camera.origin() * ratio)
   pen.set_transform(scale, 0, 0, scale, origin.x, origin.y)
+  scene.paint(pen, keeper.jar, @marked)
 }
 
 fn point_of(event: PointerEvent) -> Point {
