@@ -105,25 +105,33 @@ task hurry_time {
   }
 }
 
-// A loss ends a time lapse, so that there's a chance to save what's left.
 fn pass_hours(hours: Int) {
   before = @census
   @saved.change(it => it.pass_hours(hours))
+  announce_losses(before)
+}
+
+// A loss ends a time lapse, so that there's a chance to save what's left.
+fn announce_losses(before: Census) {
   for kind in @census.lost_since(before) {
-    toasts.show(Event.died_out(kind).in_words(), kind: :warning)
-    @pace = :watch
+    toasts.show(Event.died_out(kind).in_words(), kind: :warning, duration: 10s)
+    if @pace == :time_lapse { @pace = :watch }
   }
 }
 
 task follow_real_time {
   loop {
-    now = Clock.now()
-    if @jar.is_sealed() and not @saved.value.is_caught_up(now) {
-      welcome_back(@saved.change(it => it.catch_up(now)))
-    }
-
+    catch_up()
     await sleep(2s)
   }
+}
+
+fn catch_up() {
+  now = Clock.now()
+  if not @jar.is_sealed() or @saved.value.is_caught_up(now) { return }
+  before = @census
+  welcome_back(@saved.change(it => it.catch_up(now)))
+  announce_losses(before)
 }
 
 fn welcome_back(hours: Int) {

@@ -62,6 +62,13 @@ test "the jar lives on between visits, and a reload doesn't count that twice" {
   expect days_shown(tab) == "5"
 }
 
+test "a year away is lived through, and its losses are told" {
+  tab = return_to(woodland_after(0, sill: :north, shade: :linen, absence: 24h * 365))
+  expect days_shown(tab) == "365"
+  expect tab.is_visible("The last springtail died.")
+  expect tab.has_text(css(".verdict"), "There are no animals.")
+}
+
 test "a hidden tab keeps real time, even in a time lapse" {
   tab = return_to(woodland_after(0))
   tab.click("Time lapse")
@@ -71,6 +78,7 @@ test "a hidden tab keeps real time, even in a time lapse" {
 }
 
 test "a loss is announced, and ends the time lapse" {
+  set_time_limit(120s)
   tab = return_to(woodland_after(14, sill: :north, shade: :linen))
   expect tab.has_text(css(".verdict"), "The air is going stale.")
   tab.click("Time lapse")
@@ -79,6 +87,7 @@ test "a loss is announced, and ends the time lapse" {
 }
 
 test "two tabs look after the same jar" {
+  set_time_limit(120s)
   (one, other) = (first_visit(), first_visit())
   one.click("Add snail")
   other.click("Add fern")

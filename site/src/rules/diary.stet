@@ -8,8 +8,8 @@ import ./weather { Season, season_on }
 pub const days_counted = 180
 const most_entries = 60
 
-// A trouble isn't noted again for this many days.
-const quiet_days = 45
+// A trouble or a hatching isn't noted again for this many days.
+const quiet_days = 120
 
 pub type Event =
   | sealed

@@ -9,8 +9,8 @@ import ./world { World }
 
 // The most urgent come first.
 pub table Trouble | title: Str                   | advice: Str {
-  no_plants       | "There are no plants"        | "Only moss and ferns make oxygen."
-  no_animals      | "There are no animals"       | "Nothing is clearing up the fallen leaves."
+  no_plants       | "There are no plants"        | "A world needs moss or ferns to make its oxygen."
+  no_animals      | "There are no animals"       | "A world needs them, and they come in by an open lid."
   stale_air       | "The air is going stale"     | "Plants need more light to keep up with the breathing."
   overheated      | "The sun is scorching"       | "Thicker shade would cool the jar."
   parched         | "The soil is too dry"        | "It needs more water, and that takes an open lid."

@@ -31,3 +31,5 @@ polyline { fill: none; stroke: var(--swatch); stroke-width: 2; stroke-linejoin: 
 
 .diary li { align-items: baseline; padding-block: 0.15rem }
 .diary .hint { flex: none; width: 4rem }
+.loss { color: light-dark(#a5401c, #f0a07c); font-weight: 600 }
+.milestone { color: var(--primary-text); font-weight: 600 }

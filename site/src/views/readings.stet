@@ -36,7 +36,14 @@ pub view Readings() {
           <DampMap/>
           <Ledger substance="water" holdings={water_ledger(keeper.jar.world)}/>
         }
-        :carbon => <Ledger substance="carbon" holdings={carbon_ledger(keeper.jar.world)}/>
+        :carbon => {
+          <Ledger substance="carbon" holdings={carbon_ledger(keeper.jar.world)}/>
+          <p class="hint">
+            "By day, plants take carbon from the air and leave oxygen. "
+            "Their leaves fall, and are eaten or rot into soil. "
+            "Animals and soil use up the oxygen as they breathe that carbon back out."
+          </p>
+        }
         :diary => <Entries/>
       }
     </tabs.Panel>
@@ -119,7 +126,12 @@ view Entries() {
     for i, entry in keeper.diary.entries.reversed() key i {
       <li>
         <span class="hint">"Day {entry.day.with_commas()}"</span>
-        <span>{entry.event.in_words()}</span>
+        <span
+          class.loss={entry.event is :died_out(_)}
+          class.milestone={entry.event is :milestone(_)}
+        >
+          {entry.event.in_words()}
+        </span>
       </li>
     }
   </ul>
