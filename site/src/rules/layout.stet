@@ -2,7 +2,6 @@
 // and the glass is a ring of panes, one above each patch of the outermost ring.
 //
 // A bearing is in degrees, clockwise as seen from above. In the room, 0 points at the window.
-import arrays
 import math { tau }
 
 pub const ring_count = 4
@@ -38,7 +37,7 @@ pub fn spot_below(pane: Pane) -> Spot { patch_count - pane_count + pane }
 // The patches that touch this one.
 pub fn neighbors(spot: Spot) -> [Spot] { neighbor_table[spot] }
 
-const neighbor_table: [List<Spot>; patch_count] = arrays.filled_by(spot => touching(spot))
+const neighbor_table: List<List<Spot>> = spots.map(touching)
 
 fn touching(spot: Spot) -> List<Spot> {
   spots.filter(other => other != spot and distance(spot, other) < reach)
