@@ -19,7 +19,17 @@ pub table Pace | label: Str   | meaning: Str                                    
   time_lapse   | "Time lapse" | "Two days a second"                               | 12         | 250ms
 }
 
-pub var pace = Pace.watch
+// A liking for real time is kept for the next visit, but a time lapse isn't.
+live likes_real_time = storage.slot("likes real time", false, shows_notice: false)
+var is_time_lapse = false
+
+pub live pace: Pace = if @is_time_lapse {
+  :time_lapse
+} else if @likes_real_time.value {
+  :real_time
+} else {
+  :watch
+}
 
 var first_terrarium = Terrarium(:woodland, new_seed(), Clock.now())
 live saved = storage.slot("terrarium", @first_terrarium, shows_notice: false)
@@ -70,7 +80,7 @@ pub fn handle_lid() {
 fn put_lid_on() {
   now = Clock.now()
   @saved.change(it => it.put_lid_on(now))
-  @pace = :watch
+  @is_time_lapse = false
   Window.scroll("html", 0, 0)
 }
 
@@ -92,7 +102,10 @@ action ask_to_lift_lid() {
 
 pub fn lift_lid() { @saved.change(it => it.lift_lid()) }
 
-pub fn set_pace(choice: Pace) { @pace = choice }
+pub fn set_pace(choice: Pace) {
+  @is_time_lapse = choice == :time_lapse
+  @likes_real_time.set(choice == :real_time)
+}
 
 // Time is hurried along only while someone can see it.
 task hurry_time {
@@ -115,7 +128,7 @@ fn pass_hours(hours: Int) {
 fn announce_losses(before: Census) {
   for kind in @census.lost_since(before) {
     toasts.show(Event.died_out(kind).in_words(), kind: :warning, duration: 10s)
-    if @pace == :time_lapse { @pace = :watch }
+    @is_time_lapse = false
   }
 }
 

@@ -27,6 +27,16 @@ test "a time lapse runs two days a second, and real time all but stops" {
   expect days_shown(tab) == "6" and tab.has_text(css(".conditions"), "10:00")
 }
 
+test "real time is remembered, and a time lapse isn't" {
+  tab = return_to(woodland_after(0))
+  tab.click("Real time")
+  tab.reload()
+  expect tab.attribute("Real time", "aria-pressed") == "true"
+  tab.click("Time lapse")
+  tab.reload()
+  expect tab.attribute("Watch", "aria-pressed") == "true"
+}
+
 test "turning and shading keep the count" {
   tab = return_to(woodland_after(12))
   for control in ["Turn left", "Half turn", "Turn right", "Turn right", "Lace"] {
