@@ -57,8 +57,12 @@ fn clear_warm_glass(edit world: World, climate: Climate) {
 // share of the air can no longer hold.
 fn condense(edit world: World, climate: Climate) {
   claim same_matter(old world, world)
+
+  // A pane gains water only if it's cooler than the one across the jar from it.
   claim every pane in 0..pane_count {
-    world.beads[pane] == old world.beads[pane] or is_on_cool_side(pane, climate)
+    world.beads[pane] == old world.beads[pane]
+      or climate.glass_warmth(pane)
+        < climate.glass_warmth(if pane < 12 { pane + 12 } else { pane - 12 })
   }
 
   vapor = world.air.vapor

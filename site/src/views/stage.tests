@@ -85,6 +85,16 @@ test "damp soil is drawn darker, and turns with the jar" {
     > brightness(tab.color_at(picture, 290.0, 547.0)) + 100
 }
 
+test "the glass mists up on the side that has the beads" {
+  var world = World { gravel: 2, soil: 2 }
+  for pane in 4..=8 { world.beads[pane] = 200 }
+  tab = showing(world)
+  misted = brightness(tab.color_at(picture, 570.0, 370.0))
+  tab.click("Half turn")
+  wait(2s)
+  expect misted > brightness(tab.color_at(picture, 570.0, 370.0)) + 30
+}
+
 test "a sealed jar's patch can be looked at, but not changed" {
   tab = to_scale(first_visit())
   tap(tab, 400.0, 547.0)
