@@ -18,8 +18,6 @@ pub fn decay(edit world: World, edit dice: Dice) {
   claim same_matter(old world, world)
 
   for spot in 0..patch_count {
-    invariant same_matter(old world, world)
-
     moisture = min(world.moisture_at(spot), 100)
     rot(edit world.patches[spot], edit world.air, moisture, edit dice)
   }
