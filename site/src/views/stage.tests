@@ -52,14 +52,14 @@ test "a touch that's interrupted does nothing more" {
 
 test "moss is planted, and drawn, where a turned jar was tapped" {
   tab = showing(World { gravel: 2, soil: 2 })
-  tab.click("Half turn")
+  for _ in 0..2 { tab.click("Turn left") }
   wait(2s)
   tap(tab, 488.0, 547.0)
   expect tab.is_visible("Dry ground, 0%") and tab.is_visible("Nothing is here.")
   for _ in 0..10 { tab.click("Add water") }
   tab.click("Put moss here")
   wait(1s)
-  expect saved_jar(tab).world.patches[16].moss == 240
+  expect saved_jar(tab).world.patches[7].moss == 240
   mossy = tab.color_at(picture, 488.0, 542.0)
   expect mossy.g > mossy.r
 
