@@ -79,7 +79,7 @@ h2 { font: 700 1.15rem / 1.3 var(--font-heading) }
 .segmented { display: flex; width: 100% }
 .segmented button { flex: 1 }
 
-.toasts { --toasts-inset: 1rem auto auto 1rem }
+.toasts { --toasts-inset: auto 27rem 2.5rem auto }
 
 /* Each thing in the jar has one color, wherever the notebook mentions it. */
 .swatch {
@@ -105,5 +105,6 @@ h2 { font: 700 1.15rem / 1.3 var(--font-heading) }
   html { scroll-padding-top: 48dvh }
   .page { display: block; min-height: 100dvh }
   .stage { height: 46dvh }
+  .toasts { --toasts-inset: auto 1rem 5.5rem auto }
   .notebook { padding-inline: 1rem }
 }

@@ -10,10 +10,10 @@ import ./world { World }
 // The most urgent come first.
 pub table Trouble | title: Str                   | advice: Str {
   no_plants       | "There are no plants"        | "A world needs moss or ferns to make its oxygen."
-  no_animals      | "There are no animals"       | "A world needs them, and they come in by an open lid."
+  no_animals      | "There are no animals"       | "A world needs them to clear up its fallen leaves."
   stale_air       | "The air is going stale"     | "Plants need more light to keep up with the breathing."
   overheated      | "The sun is scorching"       | "Thicker shade would cool the jar."
-  parched         | "The soil is too dry"        | "It needs more water, and that takes an open lid."
+  parched         | "The soil is too dry"        | "Only more water will mend that."
   waterlogged     | "The soil is waterlogged"    | "Ferns drown unless there's gravel to drain into."
   gloomy          | "It's too dark"              | "The plants want less shade, or a brighter sill."
   overgrazed      | "The snails are taking over" | "They're eating the plants that make their air."
