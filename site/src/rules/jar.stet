@@ -25,18 +25,49 @@ pub type Jar {
   claim if @seal is some(seal) {
     @world.water() == seal.water and @world.exact_carbon() == seal.carbon
   }
+  // No method gets round that by sealing the jar afresh.
+  claim every method except [lift_lid, tend] { keeps_the_lid_on(old self, self) }
+
+// Whether a jar that was sealed still is, on the same sill, with the same matter, and with every
+// hour since then added to its count.
+pub spec fn keeps_the_lid_on(before: Jar, after: Jar) -> Bool {
+  if before.seal is some(was) {
+    after.seal is some(now)
+      and same_matter(before.world, after.world)
+      and after.setting.sill == before.setting.sill
+      and after.hour >= before.hour
+      and now.hours - was.hours == after.hour - before.hour
+  }
+}
+
+// Whether the lid has come off and the air is the room's, with nothing else changed.
+pub spec fn is_only_aired(before: Jar, after: Jar) -> Bool {
+  identical(after, Jar { ..before, seal: none, world: World { ..before.world, air: room_air } })
+}
+
+// Whether the jar has this setting, with nothing else changed.
+pub spec fn is_only_set_to(setting: Setting, before: Jar, after: Jar) -> Bool {
+  identical(after, Jar { ..before, setting })
+}
 
 pub Jar is Json
 
 pub fn Jar.new(take world: World, seed: u32) -> Jar {
-  claim not result.is_sealed()
+  claim not result.is_sealed() and identical(result.world, world)
 
   Jar { world, seed }
 }
 
 pub fn Jar.is_sealed(self) -> Bool { @seal is not none }
 
-pub fn Jar.sealed_days(self) -> Int { Int(@seal?.hours else 0) / hours_a_day }
+pub fn Jar.sealed_days(self) -> Int {
+  claim match @seal {
+    some(seal) => 24 * result <= seal.hours < 24 * (result + 1)
+    none => result == 0
+  }
+
+  Int(@seal?.hours else 0) / hours_a_day
+}
 
 pub fn Jar.day(self) -> Int { Int(@hour) / hours_a_day }
 
@@ -44,6 +75,7 @@ pub fn Jar.climate(self) -> Climate { Climate(@setting, @hour, @seed) }
 
 pub fn Jar.put_lid_on(edit self) {
   claim identical(@world, old @world)
+  claim (@seed, @setting, @hour) == old (@seed, @setting, @hour)
   claim if old @is_sealed() { @seal == old @seal } else { @seal?.hours == 0 }
 
   if not @is_sealed() {
@@ -54,6 +86,7 @@ pub fn Jar.put_lid_on(edit self) {
 // The jar's air is swapped for the room's.
 pub fn Jar.lift_lid(edit self) {
   claim not @is_sealed() and @sealed_days() == 0
+  claim is_only_aired(old self, self)
 
   @seal = none
   @world.air = room_air
@@ -72,6 +105,7 @@ pub fn Jar.tend(edit self, change: Change) {
 // Time stands still while the lid is off, so there's no hurry over planting.
 pub fn Jar.pass_hour(edit self) {
   claim same_matter(old @world, @world)
+  claim @setting == old @setting and @seed == old @seed
   claim match old @seal {
     some(seal) => @seal is some(now) and now.hours == seal.hours + 1
     none => identical(self, old self)
@@ -87,19 +121,26 @@ pub fn Jar.pass_hour(edit self) {
 
 pub fn Jar.turn(edit self, panes: Int) {
   claim identical(@world, old @world) and @seal == old @seal
+  claim is_only_set_to(Setting { ..old @setting, turn: @setting.turn }, old self, self)
+  claim (old @setting.turn + panes - @setting.turn) % pane_count == 0
 
   @setting.turn = (@setting.turn + panes).floor_mod(pane_count)
 }
 
 pub fn Jar.shade(edit self, shade: Shade) {
   claim identical(@world, old @world) and @seal == old @seal
+  claim is_only_set_to(Setting { ..old @setting, shade }, old self, self)
 
   @setting.shade = shade
 }
 
 // The sill is chosen before the lid goes on, and a sealed jar stays there.
 pub fn Jar.move_to(edit self, sill: Sill) {
-  claim if old @is_sealed() { identical(self, old self) } else { @setting.sill == sill }
+  claim if old @is_sealed() {
+    identical(self, old self)
+  } else {
+    is_only_set_to(Setting { ..old @setting, sill }, old self, self)
+  }
 
   if not @is_sealed() { @setting.sill = sill }
 }

@@ -28,6 +28,17 @@ test "turning, shading and a refused change all keep the count" {
   expect jar.setting == Setting { sill: :east, shade: :linen, turn: 21 }
 }
 
+test "lifting the lid changes the air, and nothing else" {
+  var jar = sealed_for(0)
+  for _ in 0..6 { jar.tend(:add(:water, none)) }
+  jar.put_lid_on()
+  for _ in 0..72 { jar.pass_hour() }
+  before = jar.world
+  expect before.reservoir > 0 and before.beads.any(units => units > 0) and before.air != room_air
+  jar.lift_lid()
+  expect jar.world == World { ..before, air: room_air }
+}
+
 test "a saved jar carries on just as it would have" {
   var restored = json.decode<Jar>(json.encode(sealed_for(30)))
   for _ in 0..30 { restored.pass_hour() }
