@@ -18,9 +18,21 @@ fn scramble(bits: u32) -> u32 {
   twice ^ (twice >> 14)
 }
 
+// These two let a claim say which roll decided something.
+pub spec fn Dice.rolled(self) -> Dice { Dice { state: @state +% 0x6d2b79f5 } }
+
+pub spec fn Dice.next_roll(self) -> Int {
+  opaque
+
+  claim result >= 0
+
+  Int(scramble(@rolled().state))
+}
+
 pub fn Dice.below(edit self, sides: Int) -> Int {
   require sides > 0
   claim 0 <= result < sides
+  claim result == (old self).next_roll() % sides and self == (old self).rolled()
 
   @state = @state +% 0x6d2b79f5
   Int(scramble(@state)) % sides

@@ -1,6 +1,6 @@
 // Where animals go. Each one senses only the patch that it's on and those that touch it, and steps
 // to whichever best meets its most pressing need.
-import ./dice { Dice }
+import ./dice { Dice, certain }
 import ./layout { Spot, neighbors }
 import ./species { Species }
 import ./world { Animal, Patch, World, same_matter }
@@ -70,6 +70,36 @@ fn choose(here: Int, around: [Int], whim: Size) -> Size? {
   if best == here { none } else { around.find(best) }
 }
 
+// Whether an animal walks at all is down to its species and the dice.
+spec fn is_restless(species: Species, dice: Dice) -> Bool {
+  dice.next_roll() % certain < species.habits.walking_odds
+}
+
+// The dice as they reach an animal, once those ahead of it have rolled.
+spec fn dice_for(turn: Size, animals: [Animal], dice: Dice) -> Dice {
+  require turn <= animals.size
+
+  if turn == 0 { return dice }
+  earlier = dice_for(turn - 1, animals, dice)
+  if is_restless(animals[turn - 1].species, earlier) {
+    earlier.rolled().rolled()
+  } else {
+    earlier.rolled()
+  }
+}
+
+spec fn whim_of(animal: Animal, dice: Dice) -> Size {
+  dice.rolled().next_roll() % (neighbors(animal.spot).size + 1)
+}
+
+spec fn destination(animal: Animal, world: World, dice: Dice) -> Spot {
+  if is_restless(animal.species, dice) {
+    next_spot(animal, world, whim_of(animal, dice))
+  } else {
+    animal.spot
+  }
+}
+
 pub fn move_animals(edit world: World, edit dice: Dice) {
   claim same_matter(old world, world)
   claim world.animals.size == old world.animals.size
@@ -77,22 +107,80 @@ pub fn move_animals(edit world: World, edit dice: Dice) {
     world.animals[i].spot == animal.spot or is_best_step(animal, old world, world.animals[i].spot)
   }
 
+  claim every i, animal in old world.animals {
+    world.animals[i] == Animal {
+      ..animal,
+      spot: destination(animal, old world, dice_for(i, old world.animals, old dice)),
+    }
+  }
+
+  claim identical(world, World { ..old world, animals: world.animals })
+
   for i in 0..world.animals.size {
+    invariant dice == dice_for(i, old world.animals, old dice)
+    invariant world.animals.size == old world.animals.size
+    invariant identical(world, World { ..old world, animals: world.animals })
+    invariant every later in i..world.animals.size {
+      world.animals[later] == old world.animals[later]
+    }
+
+    invariant every done in 0..i {
+      world.animals[done].spot == destination(
+        old world.animals[done],
+        old world,
+        dice_for(done, old world.animals, old dice),
+      )
+    }
+
     animal = world.animals[i]
     if not dice.happens(animal.species.habits.walking_odds) { continue }
     whim = dice.below(neighbors(animal.spot).size + 1)
+    prove whim == whim_of(animal, dice_for(i, old world.animals, old dice))
+    proof only_the_surroundings_matter(animal, world, old world, whim)
     world.animals[i].spot = next_spot(animal, world, whim)
   }
+}
+
+spec fn are_alike_around(here: Spot, one: World, other: World) -> Bool {
+  one.soil == other.soil
+    and one.patches[here] == other.patches[here]
+    and every spot in neighbors(here) { one.patches[spot] == other.patches[spot] }
 }
 
 // However two jars differ elsewhere, an animal takes the same step if its surroundings are the
 // same.
 pub proof fn only_the_surroundings_matter(animal: Animal, one: World, other: World, whim: Size) {
-  require one.soil == other.soil and one.patches[animal.spot] == other.patches[animal.spot]
-  require every spot in neighbors(animal.spot) { one.patches[spot] == other.patches[spot] }
+  require are_alike_around(animal.spot, one, other)
   claim next_spot(animal, one, whim) == next_spot(animal, other, whim)
 
   prove identical(sense(animal, one), sense(animal, other))
+}
+
+// The same goes for a whole round of moves, and so for whether an animal moves at all. The others
+// may be anywhere. Only their species matter, since they roll the same dice.
+pub fn moves_alike(take one: World, take other: World, turn: Size, dice: Dice) -> Bool {
+  proved require turn < one.animals.size and turn < other.animals.size
+  proved require one.animals[turn] == other.animals[turn]
+  proved require every i in 0..turn { one.animals[i].species == other.animals[i].species }
+  proved require are_alike_around(one.animals[turn].spot, one, other)
+  claim result
+
+  prove every i in 0..=turn {
+    dice_for(i, one.animals, dice) == dice_for(i, other.animals, dice)
+  }
+
+  spec animal = one.animals[turn]
+  proof only_the_surroundings_matter(
+    animal,
+    one,
+    other,
+    whim_of(animal, dice_for(turn, one.animals, dice)),
+  )
+
+  var ones_dice = copy dice, others_dice = copy dice
+  move_animals(edit one, edit ones_dice)
+  move_animals(edit other, edit others_dice)
+  one.animals[turn] == other.animals[turn]
 }
 
 // An animal that's dying for want of something never walks away from it.

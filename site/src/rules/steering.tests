@@ -46,3 +46,22 @@ test "a thirsty animal follows the damp across the jar, a step at a time" {
   for _ in 0..60 { move_animals(edit world, edit dice) }
   expect world.animals[0].spot == 37
 }
+
+test "a springtail walks in two hours out of five, and a snail in one out of seven" {
+  (species, expected) = each((Species.springtail, 2000), (Species.snail, 700))
+  var world = divided_ground(), dice = Dice(1, 0)
+  for _ in 0..5000 { world.welcome(species, 0, 10) }
+  move_animals(edit world, edit dice)
+  expect (world.animals.count(animal => animal.spot == 2) - expected).abs() < 100
+}
+
+test "no far patch changes who walks, or where to" (far: Patch, seed: u32) {
+  var plain = divided_ground()
+  for species in Species.all {
+    for _ in 0..10 { plain.welcome(species, 0, 10) }
+  }
+
+  var changed = copy plain
+  for spot in 7..changed.patches.size { changed.patches[spot] = far }
+  for turn in 0..20 { expect moves_alike(plain, changed, turn, Dice(seed, 0)) }
+}
