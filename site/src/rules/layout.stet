@@ -37,6 +37,8 @@ pub fn spot_below(pane: Pane) -> Spot { patch_count - pane_count + pane }
 // The patches that touch this one.
 pub fn neighbors(spot: Spot) -> [Spot] { neighbor_table[spot] }
 
+pub spec fn is_within_a_step(from: Spot, to: Spot) -> Bool { to == from or neighbors(from).has(to) }
+
 const neighbor_table: List<List<Spot>> = spots.map(touching)
 
 fn touching(spot: Spot) -> List<Spot> {

@@ -14,6 +14,23 @@ test "a patch touches only a few that are beside it, and they touch it too" {
   }
 }
 
+test "patches touch just when they're close on a plan that's laid out afresh" {
+  var middles: List<(F64, F64)> = [(0.0, 0.0)]
+  for ring in 1..=4 {
+    for place in 0..6 * ring {
+      angle = tau * F64(place) / F64(6 * ring)
+      middles.push((F64(ring) * angle.sin(), F64(ring) * angle.cos()))
+    }
+  }
+
+  for spot in spots {
+    for other in spots {
+      gap = (middles[spot].0 - middles[other].0).hypot(middles[spot].1 - middles[other].1)
+      expect neighbors(spot).has(other) == (0.5 < gap < 1.4)
+    }
+  }
+}
+
 test "each pane stands over the outermost patch at its own bearing" (pane: Pane) {
   expect ring_of(spot_below(pane)) == ring_count
   expect bearing_of(spot_below(pane)) == pane * degrees_per_pane

@@ -1,7 +1,7 @@
 // Where animals go. Each one senses only the patch that it's on and those that touch it, and steps
 // to whichever best meets its most pressing need.
 import ./dice { Dice, certain }
-import ./layout { Spot, neighbors }
+import ./layout { Spot, is_within_a_step, neighbors }
 import ./species { Species }
 import ./world { Animal, Patch, World, same_matter }
 
@@ -35,13 +35,35 @@ fn appeal(animal: Animal, world: World, spot: Spot) -> Int {
   }
 }
 
+// The next three say what an animal wants from the ground's own stocks. They share no function
+// with `appeal` on purpose, so that a slip there can't change the claims too.
+spec fn dampness(world: World, spot: Spot) -> Int {
+  100 * world.patches[spot].water / (400 + 300 * world.soil)
+}
+
+spec fn fare(animal: Animal, world: World, spot: Spot) -> Int {
+  patch = world.patches[spot]
+  patch.litter + if animal.species == :snail { patch.moss + patch.fern } else { patch.mold }
+}
+
+// Whether `spot` has enough of what the animal needs most, or at least as much as `other`.
+spec fn suits_as_well(animal: Animal, world: World, spot: Spot, other: Spot) -> Bool {
+  habits = animal.species.habits
+  (damp, food) = (dampness(world, spot), fare(animal, world, spot))
+  if animal.thirst >= 6 {
+    damp >= habits.driest + 10 or damp >= dampness(world, other)
+  } else if animal.body < habits.grown {
+    food >= habits.plenty or food >= fare(animal, world, other)
+  } else {
+    damp >= habits.driest or damp >= dampness(world, other)
+  }
+}
+
 // Whether `spot` is within a step, and nowhere within a step would be better.
 spec fn is_best_step(animal: Animal, world: World, spot: Spot) -> Bool {
-  (spot == animal.spot or neighbors(animal.spot).has(spot))
-    and appeal(animal, world, spot) >= appeal(animal, world, animal.spot)
-    and every other in neighbors(animal.spot) {
-      appeal(animal, world, spot) >= appeal(animal, world, other)
-    }
+  is_within_a_step(animal.spot, spot)
+    and suits_as_well(animal, world, spot, animal.spot)
+    and every other in neighbors(animal.spot) { suits_as_well(animal, world, spot, other) }
 }
 
 fn next_spot(animal: Animal, world: World, whim: Size) -> Spot {
@@ -195,5 +217,22 @@ pub proof fn no_step_makes_things_worse(animal: Animal, world: World, whim: Size
 
   claim if animal.thirst == 0 and animal.body < 2 * habits.starved and food_here > 0 {
     food_in(world.patches[there], animal.species) > 0
+  }
+}
+
+// Nor does it walk past what would save it.
+pub proof fn help_within_a_step_is_found(animal: Animal, world: World, whim: Size, beside: Spot) {
+  require neighbors(animal.spot).has(beside)
+
+  spec habits = animal.species.habits
+  spec there = next_spot(animal, world, whim)
+  claim if animal.thirst > habits.deadly_thirst / 2 and dampness(world, beside) >= habits.driest {
+    world.moisture_at(there) >= habits.driest and world.patches[there].water > 0
+  }
+
+  claim if animal.thirst == 0
+      and animal.body < 2 * habits.starved
+      and fare(animal, world, beside) > 0 {
+    fare(animal, world, there) > 0
   }
 }
