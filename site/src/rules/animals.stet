@@ -3,7 +3,7 @@
 import ./dice { Dice, certain }
 import ./species { Species }
 import ./units { Units, transfer }
-import ./world { Air, Animal, Patch, World, same_matter }
+import ./world { Air, Animal, Patch, World, comes_from, same_matter }
 
 // Animals start to die above this warmth, in tenths of a degree.
 pub const deadly_heat = 390
@@ -14,11 +14,22 @@ const digested = certain / 2
 // On damp ground, an animal makes up for this many dry hours in one.
 const drinking_speed = 3
 
+// Whether each animal is where it was, or if it's newborn, where one of its kind was.
+spec fn nobody_moved(before: World, after: World) -> Bool {
+  every animal in after.animals {
+    any earlier in before.animals {
+      comes_from(earlier, before, animal) and animal.spot == earlier.spot
+    }
+  }
+}
+
 pub fn live_animals(edit world: World, warmth: Int, edit dice: Dice) {
   claim same_matter(old world, world)
+  claim nobody_moved(old world, world)
 
   for i in 0..world.animals.size {
     invariant same_matter(old world, world)
+    invariant nobody_moved(old world, world) and world.next_id >= old world.next_id
 
     spot = world.animals[i].spot
     moisture = world.moisture_at(spot)

@@ -105,6 +105,8 @@ pub fn Jar.tend(edit self, change: Change) {
 // Time stands still while the lid is off, so there's no hurry over planting.
 pub fn Jar.pass_hour(edit self) {
   claim same_matter(old @world, @world)
+  claim nature.moved_a_step_at_most(old @world, @world)
+  claim nature.pass_hour.calls.size == if old @is_sealed() { 1 } else { 0 }
   claim @setting == old @setting and @seed == old @seed
   claim match old @seal {
     some(seal) => @seal is some(now) and now.hours == seal.hours + 1

@@ -3,13 +3,28 @@ import ./animals { live_animals }
 import ./climate { Climate }
 import ./decay { decay }
 import ./dice { Dice }
+import ./layout { is_within_a_step }
 import ./plants { grow_plants }
 import ./steering { move_animals }
 import ./water { cycle_water }
-import ./world { World, same_matter }
+import ./world { World, comes_from, same_matter }
+
+// Whether each animal is within a step of where it was, or if it's newborn, of where one of its
+// kind was.
+pub spec fn moved_a_step_at_most(before: World, after: World) -> Bool {
+  every animal in after.animals {
+    any earlier in before.animals {
+      comes_from(earlier, before, animal) and is_within_a_step(earlier.spot, animal.spot)
+    }
+  }
+}
 
 pub fn pass_hour(edit world: World, climate: Climate, edit dice: Dice) {
   claim same_matter(old world, world)
+  claim moved_a_step_at_most(old world, world)
+
+  // The animals get their one chance to move, whatever state the jar is in.
+  claim move_animals.calls.size == 1
 
   cycle_water(edit world, climate, edit dice)
   grow_plants(edit world, climate, edit dice)

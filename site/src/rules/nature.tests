@@ -1,5 +1,6 @@
 // These keep the game worth playing: a good jar lasts, and each mistake has its price.
 import ./climate { Setting }
+import ./layout { neighbors }
 import ./recipes { Recipe }
 
 fn after_days(take world: World, setting: Setting, days: Int, seed: u32 = 1) -> World {
@@ -35,4 +36,21 @@ test "springtails keep the mold down" {
   expect after_days(unswept, Setting {}, 120).patches.sum(patch => Int(patch.mold)) > 500
   expect after_days(Recipe.woodland.world(), Setting {}, 120).patches.sum(patch => Int(patch.mold))
     < 50
+}
+
+test "hour by hour, animals get about but never skip a patch" {
+  var world = Recipe.woodland.world(), steps = 0
+  for hour in 0..10 * 24 {
+    before = copy world.animals
+    var dice = Dice(1, hour)
+    pass_hour(edit world, Climate(Setting {}, hour, 1), edit dice)
+    for earlier in before {
+      animal = world.animals.first_where(it => it.id == earlier.id) else continue
+      if animal.spot == earlier.spot { continue }
+      expect neighbors(earlier.spot).has(animal.spot)
+      steps += 1
+    }
+  }
+
+  expect steps > 100
 }

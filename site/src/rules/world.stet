@@ -78,6 +78,15 @@ pub spec fn same_matter(before: World, after: World) -> Bool {
     and after.air.all_oxygen() == before.air.all_oxygen()
 }
 
+pub spec fn same_animals(before: World, after: World) -> Bool {
+  identical(after.animals, before.animals) and after.next_id == before.next_id
+}
+
+// Whether `animal` is the one that was `earlier` in `before`, or was born since to one of its kind.
+pub spec fn comes_from(earlier: Animal, before: World, animal: Animal) -> Bool {
+  animal.species == earlier.species and (animal.id == earlier.id or animal.id >= before.next_id)
+}
+
 // Photosynthesis takes carbon from the air, and leaves oxygen.
 pub fn Air.feed(edit self, edit plant: Units, wanted: Int) {
   @oxygen += transfer(edit @carbon_dioxide, edit plant, wanted)
