@@ -4,6 +4,7 @@ import ./climate { Climate, Setting, Shade, Sill }
 import ./dice { Dice }
 import ./layout { pane_count }
 import ./nature
+import ./promises { is_made, is_possible }
 import ./tending { Change }
 import ./weather { hours_a_day }
 import ./world { World, room_air, same_matter }
@@ -94,6 +95,12 @@ pub fn Jar.lift_lid(edit self) {
 
 // Any addition or removal counts as an opening. One that's refused changes nothing.
 pub fn Jar.tend(edit self, change: Change) {
+  claim succeeds == is_possible(change, old @world)
+  claim if succeeds {
+    is_made(change, old @world, @world) and @world.air == room_air
+  }
+
+  claim (@seed, @setting, @hour) == old (@seed, @setting, @hour)
   claim if fails { identical(self, old self) } else { not @is_sealed() and @sealed_days() == 0 }
 
   var tended = copy @world

@@ -1,5 +1,6 @@
 // What a person can put into the jar or take out of it.
 import ./layout { Spot, lean, ring_count, ring_of, spots }
+import ./promises { is_made, is_possible }
 import ./species { Species }
 import ./world { Patch, World, most_scoops }
 
@@ -27,6 +28,9 @@ const young_fern = 1000
 const springtails_in_a_pinch = 6
 
 pub fn tend(edit world: World, change: Change) {
+  claim succeeds == is_possible(change, old world)
+  claim if succeeds { is_made(change, old world, world) }
+
   match change {
     :add(:gravel, _) => add_gravel(edit world)
     :add(:soil, _) => add_soil(edit world)

@@ -25,6 +25,29 @@ test "living things go where they're put" {
   expect world.animals.map(animal => animal.spot) == [5, 5, 5, 5, 5, 5, 6]
 }
 
+test "a pinch takes six springtails, or all that are there" {
+  var world = after([soil, :add(:springtails, 5), :add(:springtails, 9), :add(:snail, 5)])
+  for _ in 0..2 { world.welcome(:springtail, 5, 8) }
+  for left in [8, 6] {
+    tend(edit world, :remove(:springtails, 5))
+    expect (world.population(:springtail), world.population(:snail)) == (left, 1)
+  }
+}
+
+test "each thing can be added until there's no room" {
+  // One scoop holds 700 units a patch, so the 17th spoon of 60 takes it past 140%.
+  (item, helpings) = each(
+    (Item.gravel, 4),
+    (Item.water, 17),
+    (Item.moss, 61),
+    (Item.springtails, 20),
+    (Item.snail, 14),
+  )
+  var world = after([soil])
+  for _ in 0..helpings { tend(edit world, :add(item, none)) }
+  expect tend(edit world, :add(item, none)) fails Refusal.no_room
+}
+
 test "taking out what was just put in restores the totals" (item: Item) {
   before = Recipe.woodland.world()
   world = after([:add(item, none), :remove(item, none)], from: :woodland)
