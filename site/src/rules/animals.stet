@@ -3,7 +3,9 @@
 import ./dice { Dice, certain }
 import ./species { Species }
 import ./units { Units, transfer }
-import ./world { Air, Animal, Patch, World, comes_from, same_matter }
+import ./world {
+  Air, Animal, Patch, World, comes_from, has_distinct_ids, is_uncrowded, same_matter,
+}
 
 // Animals start to die above this warmth, in tenths of a degree.
 pub const deadly_heat = 390
@@ -26,6 +28,8 @@ spec fn nobody_moved(before: World, after: World) -> Bool {
 pub fn live_animals(edit world: World, warmth: Int, edit dice: Dice) {
   claim same_matter(old world, world)
   claim nobody_moved(old world, world)
+  claim if has_distinct_ids(old world) { has_distinct_ids(world) }
+  claim if is_uncrowded(old world) { is_uncrowded(world) }
 
   for i in 0..world.animals.size {
     invariant same_matter(old world, world)
@@ -98,6 +102,8 @@ fn nibble(edit animal: Animal, edit food: Units, edit humus: Units, edit dice: D
 // A newborn's body comes out of its parent's.
 fn breed(edit world: World, parent: Size, edit dice: Dice) {
   claim same_matter(old world, world)
+  claim if has_distinct_ids(old world) { has_distinct_ids(world) }
+  claim if is_uncrowded(old world) { is_uncrowded(world) }
 
   Animal { species, spot, body, thirst, .. } = world.animals[parent]
   habits = species.habits
@@ -110,6 +116,8 @@ fn breed(edit world: World, parent: Size, edit dice: Dice) {
 // A body joins the fallen leaves.
 fn bury_the_dead(edit world: World, warmth: Int, edit dice: Dice) {
   claim same_matter(old world, world)
+  claim if has_distinct_ids(old world) { has_distinct_ids(world) }
+  claim if is_uncrowded(old world) { is_uncrowded(world) }
 
   for i in reverse 0..world.animals.size {
     invariant same_matter(old world, world)

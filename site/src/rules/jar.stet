@@ -7,7 +7,7 @@ import ./nature
 import ./promises { is_made, is_possible }
 import ./tending { Change }
 import ./weather { hours_a_day }
-import ./world { World, room_air, same_matter }
+import ./world { World, has_distinct_ids, is_uncrowded, room_air, same_matter }
 
 const first_hour = 10
 
@@ -28,6 +28,9 @@ pub type Jar {
   }
   // No method gets round that by sealing the jar afresh.
   claim every method except [lift_lid, tend] { keeps_the_lid_on(old self, self) }
+  claim is_uncrowded(@world)
+  // allow(slow-guard): the claim above has limited a save to 134 animals.
+  claim has_distinct_ids(@world)
 
 // Whether a jar that was sealed still is, on the same sill, with the same matter, and with every
 // hour since then added to its count.
@@ -54,6 +57,7 @@ pub spec fn is_only_set_to(setting: Setting, before: Jar, after: Jar) -> Bool {
 pub Jar is Json
 
 pub fn Jar.new(take world: World, seed: u32) -> Jar {
+  proved require has_distinct_ids(world) and is_uncrowded(world)
   claim not result.is_sealed() and identical(result.world, world)
 
   Jar { world, seed }

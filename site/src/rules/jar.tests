@@ -51,6 +51,11 @@ test "water can't be smuggled into a sealed jar by editing its save" {
   expect json.try_decode<Jar>(saved.replace(`"vapor":300`, `"vapor":301`)) is none
 }
 
+test "a save in which two animals share an id is refused" {
+  saved = json.encode(sealed_for(0))
+  expect json.try_decode<Jar>(saved.replace(`"id":1,`, `"id":0,`)) is none
+}
+
 test "any jar that can be planted runs for two days" (
   recipe: Recipe,
   sill: Sill,

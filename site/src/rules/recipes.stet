@@ -1,6 +1,6 @@
 // Jars that come ready planted. Each is made by the same steps that a person could take.
 import ./tending { Item, tend }
-import ./world { World }
+import ./world { World, has_distinct_ids, is_uncrowded }
 
 // `helpings` has a number for each Item, in order.
 pub table Recipe | label: Str  | helpings: [Int; 7] {
@@ -10,6 +10,8 @@ pub table Recipe | label: Str  | helpings: [Int; 7] {
 }
 
 pub fn Recipe.world(self) -> World {
+  claim has_distinct_ids(result) and is_uncrowded(result)
+
   var world = World {}
   for item in Item.all {
     for _ in 0..@helpings[Int(item)] {

@@ -2,7 +2,7 @@
 import ./layout { Spot, lean, ring_count, ring_of, spots }
 import ./promises { is_made, is_possible }
 import ./species { Species }
-import ./world { Patch, World, most_scoops }
+import ./world { Patch, World, has_distinct_ids, is_uncrowded, most_scoops }
 
 pub type Item = gravel | soil | water | moss | fern | springtails | snail
 
@@ -30,6 +30,8 @@ const springtails_in_a_pinch = 6
 pub fn tend(edit world: World, change: Change) {
   claim succeeds == is_possible(change, old world)
   claim if succeeds { is_made(change, old world, world) }
+  claim if has_distinct_ids(old world) { has_distinct_ids(world) }
+  claim if is_uncrowded(old world) { is_uncrowded(world) }
 
   match change {
     :add(:gravel, _) => add_gravel(edit world)

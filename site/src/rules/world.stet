@@ -76,6 +76,19 @@ pub spec fn same_matter(before: World, after: World) -> Bool {
   after.water() == before.water()
     and after.exact_carbon() == before.exact_carbon()
     and after.air.all_oxygen() == before.air.all_oxygen()
+    and (after.gravel, after.soil) == (before.gravel, before.soil)
+}
+
+// Whether the animals are in order of id, so that no two share one, nor will one that's yet to be
+// born. The claims that follow an animal through an hour rely on this to tell it from the rest.
+pub spec fn has_distinct_ids(world: World) -> Bool {
+  every i, animal in world.animals {
+    animal.id < world.next_id and every earlier in 0..i { world.animals[earlier].id < animal.id }
+  }
+}
+
+pub spec fn is_uncrowded(world: World) -> Bool {
+  world.population(:springtail) <= 120 and world.population(:snail) <= 14
 }
 
 pub spec fn same_animals(before: World, after: World) -> Bool {
