@@ -2,6 +2,7 @@ import widgets/dialog
 import widgets/toasts
 import widgets/tooltips
 import ./keeper
+import ./rules/terrarium { Terrarium }
 import ./views/readings { Readings }
 import ./views/stage { Stage }
 import ./views/vigil { LidButton, Pacing, Record, SealedDays, Shading, Turning, Verdict }
@@ -10,6 +11,8 @@ import ./views/workbench { FreshStarts, Workbench }
 // Neither of these can be undone, so each needs a yes.
 claim before keeper.lift_lid() { dialog.confirm returned true }
 claim before keeper.start_over(_) { dialog.confirm returned true }
+claim never uses Terrarium.lift_lid except [keeper.lift_lid]
+claim never uses Terrarium.start_over except [keeper.start_over]
 
 view Page() {
   <main class="page">

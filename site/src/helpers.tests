@@ -2,6 +2,7 @@ import json
 import test_tabs { BrowserTab, css, open_blank_tab }
 import time
 import ./rules/climate { Shade, Sill }
+import ./rules/diary { Diary }
 import ./rules/jar { Jar }
 import ./rules/terrarium { Terrarium }
 
@@ -16,6 +17,17 @@ pub fn first_visit() -> BrowserTab {
 // The gravel, soil, water, moss, ferns, springtails and snails, as the workbench shows them.
 pub fn amounts(tab: BrowserTab) -> Text { tab.texts(css("li output")).join(" ") }
 
+fn start_of_test() -> Moment {
+  time.parse("2027-03-01T09:00:00Z") else panic("that's a valid time")
+}
+
+data Save is json.Json { jar: Jar, diary: Diary, caught_up_to: Moment }
+
+// Only a save can give a terrarium a jar that was built by hand.
+pub fn terrarium_of(jar: Jar, diary: Diary = Diary {}) -> Terrarium {
+  json.decode<Terrarium>(json.encode(Save { jar, diary, caught_up_to: start_of_test() }))
+}
+
 // A woodland whose lid went on `days` of its own days ago, and which was last seen `absence` ago.
 pub fn woodland_after(
   days: Int,
@@ -23,10 +35,10 @@ pub fn woodland_after(
   shade: Shade = :bare,
   absence: Duration = 0s,
 ) -> Terrarium {
-  last_seen = (time.parse("2027-03-01T09:00:00Z") else panic("that's a valid time")) - absence
+  last_seen = start_of_test() - absence
   var terrarium = Terrarium(:woodland, 1, last_seen)
-  terrarium.jar.move_to(sill)
-  terrarium.jar.shade(shade)
+  terrarium.move_to(sill)
+  terrarium.shade(shade)
   terrarium.put_lid_on(last_seen)
   terrarium.pass_hours(days * 24)
   terrarium

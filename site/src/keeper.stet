@@ -48,7 +48,7 @@ pub fn tend(change: Change) {
   @saved.change(it => it.tend(change)) catch refusal { toasts.show(refusal.reason) }
 }
 
-pub fn move_to(sill: Sill) { @saved.change(it => it.jar.move_to(sill)) }
+pub fn move_to(sill: Sill) { @saved.change(it => it.move_to(sill)) }
 
 pub action ask_to_start_over(recipe: Recipe) {
   skip if running
@@ -69,9 +69,9 @@ pub fn start_over(recipe: Recipe) {
   @saved.change(it => it.start_over(recipe, seed))
 }
 
-pub fn turn(panes: Int) { @saved.change(it => it.jar.turn(panes)) }
+pub fn turn(panes: Int) { @saved.change(it => it.turn(panes)) }
 
-pub fn shade(choice: Shade) { @saved.change(it => it.jar.shade(choice)) }
+pub fn shade(choice: Shade) { @saved.change(it => it.shade(choice)) }
 
 pub fn handle_lid() {
   if @jar.is_sealed() { ask_to_lift_lid() } else { put_lid_on() }

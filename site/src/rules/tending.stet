@@ -16,6 +16,7 @@ pub table Refusal | reason: Str {
   no_soil         | "Put some soil in first."
   already_growing | "That's already growing there."
   soil_in_use     | "Things are living in that last scoop of soil."
+  lid_on          | "Lift the lid first."
 }
 
 // These two are for each patch.

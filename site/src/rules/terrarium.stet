@@ -1,10 +1,12 @@
 // All that's kept from one visit to the next: the jar, its diary and the record.
 import json { Json }
 import ./census { Census }
+import ./climate { Setting, Shade, Sill }
 import ./diary { Diary }
-import ./jar { Jar }
+import ./jar { Jar, is_only_aired, is_only_set_to, keeps_the_lid_on }
+import ./promises { is_made, is_possible }
 import ./recipes { Recipe }
-import ./tending { Change }
+import ./tending { Change, Refusal }
 import ./weather { days_a_year, hours_a_day }
 
 // A longer absence counts as this long, so that a wrong clock can't hang the page.
@@ -12,23 +14,36 @@ const longest_absence = days_a_year * hours_a_day
 
 // `record` is the most sealed days that any jar has had with all four kinds alive. The jar has
 // lived through real time up to `caught_up_to`.
-pub data Terrarium is Json {
-  jar: Jar,
+pub type Terrarium {
+  pub readonly jar: Jar,
   caught_up_to: Moment,
-  diary: Diary = Diary {},
-  record: Int = 0,
+  pub readonly diary: Diary = Diary {},
+  pub readonly record: Int = 0,
 }
+  // The page asks before each of these two. Nothing else can open a sealed jar, or replace it.
+  claim every method except [lift_lid, start_over] { keeps_the_lid_on(old @jar, @jar) }
+
+pub Terrarium is Json
 
 pub fn Terrarium.new(recipe: Recipe, seed: u32, now: Moment) -> Terrarium {
   Terrarium { jar: Jar(recipe.world(), seed), caught_up_to: now }
 }
 
 pub fn Terrarium.start_over(edit self, recipe: Recipe, seed: u32) {
+  claim not @jar.is_sealed()
+
   @jar = Jar(recipe.world(), seed)
   @diary = Diary {}
 }
 
 pub fn Terrarium.put_lid_on(edit self, now: Moment) {
+  claim identical(@jar.world, old @jar.world)
+  claim if old @jar.is_sealed() {
+    identical(self, old self)
+  } else {
+    @jar.seal?.hours == 0 and @caught_up_to == now
+  }
+
   if @jar.is_sealed() { return }
   @jar.put_lid_on()
   @caught_up_to = now
@@ -37,14 +52,41 @@ pub fn Terrarium.put_lid_on(edit self, now: Moment) {
 }
 
 pub fn Terrarium.lift_lid(edit self) {
+  claim is_only_aired(old @jar, @jar)
+
   if @jar.is_sealed() { @diary.note(@jar.day(), :opened(@jar.sealed_days())) }
   @jar.lift_lid()
 }
 
+// This would open a sealed jar without asking, so it's refused until the lid has been lifted.
 pub fn Terrarium.tend(edit self, change: Change) {
-  (was_sealed, days) = (@jar.is_sealed(), @jar.sealed_days())
+  claim succeeds == (not old @jar.is_sealed() and is_possible(change, old @jar.world))
+  claim if fails {
+    identical(self, old self)
+  } else {
+    is_made(change, old @jar.world, @jar.world) and not @jar.is_sealed()
+  }
+
+  if @jar.is_sealed() { fail Refusal.lid_on }
   @jar.tend(change)
-  if was_sealed { @diary.note(@jar.day(), :opened(days)) }
+}
+
+pub fn Terrarium.turn(edit self, panes: Int) {
+  claim is_only_set_to(Setting { ..old @jar.setting, turn: @jar.setting.turn }, old @jar, @jar)
+
+  @jar.turn(panes)
+}
+
+pub fn Terrarium.shade(edit self, shade: Shade) {
+  claim is_only_set_to(Setting { ..old @jar.setting, shade }, old @jar, @jar)
+
+  @jar.shade(shade)
+}
+
+pub fn Terrarium.move_to(edit self, sill: Sill) {
+  claim is_only_set_to(Setting { ..old @jar.setting, sill: @jar.setting.sill }, old @jar, @jar)
+
+  @jar.move_to(sill)
 }
 
 pub fn Terrarium.pass_hours(edit self, hours: Int) {

@@ -28,9 +28,16 @@ test "a clock that jumps far ahead and back costs a year, and then time goes on"
   expect terrarium.diary.counts.size == 180 and terrarium.diary.entries.size <= 60
 }
 
+test "nothing is added or removed until the lid has been lifted" (change: Change) {
+  var terrarium = sealed()
+  expect terrarium.tend(change) fails Refusal.lid_on
+  expect terrarium == sealed()
+}
+
 test "the record outlasts an opening and a new jar" {
   var terrarium = sealed()
   terrarium.pass_hours(8 * 24)
+  terrarium.lift_lid()
   terrarium.tend(:add(:snail, none))
   terrarium.lift_lid()
   expect story(terrarium).count(line => line == "The lid came off after 8 sealed days.") == 1
@@ -41,8 +48,8 @@ test "the record outlasts an opening and a new jar" {
 
 test "the record stops on the day that a kind dies out" {
   var terrarium = Terrarium(:woodland, 1, Clock.now())
-  terrarium.jar.move_to(:north)
-  terrarium.jar.shade(:linen)
+  terrarium.move_to(:north)
+  terrarium.shade(:linen)
   terrarium.put_lid_on(Clock.now())
   terrarium.pass_hours(40 * 24)
   loss = terrarium.diary.entries.first_where(entry => entry.event is :died_out(_))

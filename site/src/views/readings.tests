@@ -1,6 +1,7 @@
 import test_tabs { BrowserTab, css, wait }
-import ../helpers { return_to, woodland_after }
+import ../helpers { return_to, terrarium_of, woodland_after }
 import ../rules/census { Census }
+import ../rules/diary { Diary }
 import ../rules/jar { Jar }
 import ../rules/world { Air, Patch, World }
 
@@ -19,12 +20,11 @@ fn open_sample() -> BrowserTab {
   world.patches[0] = Patch { water: 1000, humus: 500, litter: 40, mold: 7, moss: 200, fern: 900 }
   world.patches[9] = Patch { water: 650, moss: 150 }
   for _ in 0..3 { world.welcome(:springtail, 0, 20) }
-  var terrarium = woodland_after(0)
-  terrarium.jar = Jar(world, 1)
-  terrarium.jar.turn(3)
-  terrarium.jar.put_lid_on()
-  terrarium.diary.counts = [Census { counts: [8, 1, 0, 0] }, Census { counts: [4, 1, 6, 0] }]
-  return_to(terrarium)
+  var jar = Jar(world, 1)
+  jar.turn(3)
+  jar.put_lid_on()
+  counts = [Census { counts: [8, 1, 0, 0] }, Census { counts: [4, 1, 6, 0] }]
+  return_to(terrarium_of(jar, diary: Diary { counts }))
 }
 
 test "the life page counts each kind, and draws its trend" {

@@ -1,5 +1,5 @@
 import test_tabs { BrowserTab, TestColor, css, wait }
-import ../helpers { days_shown, first_visit, return_to, saved_jar, woodland_after }
+import ../helpers { days_shown, first_visit, return_to, saved_jar, terrarium_of, woodland_after }
 import ../rules/jar { Jar }
 import ../rules/layout { lean, spots }
 import ../rules/world { World }
@@ -24,11 +24,7 @@ fn tap(tab: BrowserTab, x: F64, y: F64) {
 
 fn brightness(color: TestColor) -> Int { color.r + color.g + color.b }
 
-fn showing(world: World) -> BrowserTab {
-  var terrarium = woodland_after(0)
-  terrarium.jar = Jar(world, 1)
-  to_scale(return_to(terrarium))
-}
+fn showing(world: World) -> BrowserTab { to_scale(return_to(terrarium_of(Jar(world, 1)))) }
 
 test "dragging turns the jar, and isn't also a tap" {
   tab = to_scale(return_to(woodland_after(3)))
