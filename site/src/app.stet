@@ -11,8 +11,17 @@ import ./views/workbench { FreshStarts, Workbench }
 // Neither of these can be undone, so each needs a yes.
 claim before keeper.lift_lid() { dialog.confirm returned true }
 claim before keeper.start_over(_) { dialog.confirm returned true }
+
+// There's no other way to open the jar or to replace it. `set_pace` saves only the pace.
 claim never uses Terrarium.lift_lid except [keeper.lift_lid]
 claim never uses Terrarium.start_over except [keeper.start_over]
+
+claim never uses Storage.set except [
+  keeper.look_after,
+  keeper.lift_lid,
+  keeper.start_over,
+  keeper.set_pace,
+]
 
 view Page() {
   <main class="page">

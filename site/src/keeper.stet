@@ -6,6 +6,7 @@ import widgets/toasts
 import ./rules/census { Census }
 import ./rules/climate { Shade, Sill }
 import ./rules/diary { Event }
+import ./rules/jar { keeps_the_lid_on }
 import ./rules/recipes { Recipe }
 import ./rules/tending { Change }
 import ./rules/terrarium { Terrarium }
@@ -44,11 +45,26 @@ pub live has_saving_failed = @saved.has_failed
 
 fn new_seed() -> u32 { u32(Random.below(1 << 32)) }
 
-pub fn tend(change: Change) {
-  @saved.change(it => it.tend(change)) catch refusal { toasts.show(refusal.reason) }
+// Every change that's made without asking goes through here, as app.stet claims.
+fn look_after<R: Owned, E>(deed: pure fn(edit Terrarium) -> R fails E) -> R fails E {
+  @saved.change(it => without_opening(edit it, deed))
 }
 
-pub fn move_to(sill: Sill) { @saved.change(it => it.move_to(sill)) }
+// This is proved for each deed that's passed, so none can swap in another terrarium.
+fn without_opening<R: Owned, E>(
+  edit terrarium: Terrarium,
+  deed: pure fn(edit Terrarium) -> R fails E,
+) -> R fails E {
+  claim keeps_the_lid_on(old terrarium.jar, terrarium.jar)
+
+  deed(edit terrarium)
+}
+
+pub fn tend(change: Change) {
+  look_after(it => it.tend(change)) catch refusal { toasts.show(refusal.reason) }
+}
+
+pub fn move_to(sill: Sill) { look_after(it => it.move_to(sill)) }
 
 pub action ask_to_start_over(recipe: Recipe) {
   skip if running
@@ -69,9 +85,9 @@ pub fn start_over(recipe: Recipe) {
   @saved.change(it => it.start_over(recipe, seed))
 }
 
-pub fn turn(panes: Int) { @saved.change(it => it.turn(panes)) }
+pub fn turn(panes: Int) { look_after(it => it.turn(panes)) }
 
-pub fn shade(choice: Shade) { @saved.change(it => it.shade(choice)) }
+pub fn shade(choice: Shade) { look_after(it => it.shade(choice)) }
 
 pub fn handle_lid() {
   if @jar.is_sealed() { ask_to_lift_lid() } else { put_lid_on() }
@@ -79,7 +95,7 @@ pub fn handle_lid() {
 
 fn put_lid_on() {
   now = Clock.now()
-  @saved.change(it => it.put_lid_on(now))
+  look_after(it => it.put_lid_on(now))
   @is_time_lapse = false
   Window.scroll("html", 0, 0)
 }
@@ -120,7 +136,7 @@ task hurry_time {
 
 fn pass_hours(hours: Int) {
   before = @census
-  @saved.change(it => it.pass_hours(hours))
+  look_after(it => it.pass_hours(hours))
   announce_losses(before)
 }
 
@@ -143,7 +159,7 @@ fn catch_up() {
   now = Clock.now()
   if not @jar.is_sealed() or @saved.value.is_caught_up(now) { return }
   before = @census
-  welcome_back(@saved.change(it => it.catch_up(now)))
+  welcome_back(look_after(it => it.catch_up(now)))
   announce_losses(before)
 }
 

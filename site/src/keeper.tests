@@ -1,5 +1,6 @@
 import test_tabs { becomes_true, css, role, wait }
 import ./helpers { amounts, days_shown, first_visit, return_to, saved_jar, woodland_after }
+import ./rules/world { World, room_air }
 
 with test_tabs
 
@@ -64,6 +65,18 @@ test "lifting the lid asks first, and then resets the count but not the record" 
   expect tab.texts(css(".record")) == ["Best with all four kinds alive: 12 days"]
 }
 
+test "Escape leaves the lid on, and a yes changes only the air" {
+  tab = return_to(woodland_after(40))
+  tab.click("Real time")
+  before = saved_jar(tab)
+  tab.click("Lift the lid")
+  tab.press("escape")
+  expect saved_jar(tab) == before and before.world.air != room_air
+  tab.click("Lift the lid")
+  tab.click("Lift it")
+  expect saved_jar(tab).world == World { ..before.world, air: room_air }
+}
+
 test "the jar lives on between visits, and a reload doesn't count that twice" {
   tab = return_to(woodland_after(2, absence: 75h))
   expect days_shown(tab) == "5"
@@ -108,6 +121,16 @@ test "two tabs look after the same jar" {
   wait(2.1s)
   expect days_shown(one) == "4" and days_shown(other) == "4"
   expect saved_jar(other).world.carbon() == sealed.carbon()
+}
+
+test "a press that's under way as another tab seals the jar doesn't open it" {
+  set_time_limit(120s)
+  (one, other) = (first_visit(), first_visit())
+  one.hover("Add gravel")
+  one.pointer_down()
+  other.click("Put the lid on")
+  one.pointer_up()
+  expect saved_jar(one).is_sealed() and saved_jar(one).world.gravel == 2
 }
 
 test "a damaged save gives a new jar, and says so" {
