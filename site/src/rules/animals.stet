@@ -25,9 +25,16 @@ spec fn nobody_moved(before: World, after: World) -> Bool {
   }
 }
 
+spec fn no_plant_grew(before: World, after: World) -> Bool {
+  every spot, patch in after.patches {
+    patch.moss <= before.patches[spot].moss and patch.fern <= before.patches[spot].fern
+  }
+}
+
 pub fn live_animals(edit world: World, warmth: Int, edit dice: Dice) {
   claim same_matter(old world, world)
   claim nobody_moved(old world, world)
+  claim no_plant_grew(old world, world)
   claim if has_distinct_ids(old world) { has_distinct_ids(world) }
   claim if is_uncrowded(old world) { is_uncrowded(world) }
 

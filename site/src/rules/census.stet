@@ -1,5 +1,5 @@
 // A count of what's alive in the jar.
-import ./world { World }
+import ./world { World, has_all_four_kinds }
 
 pub table Kind | label: Str    | one: Str          | many: Str {
   moss         | "Moss"        | "cushion of moss" | "cushions of moss"
@@ -11,6 +11,8 @@ pub table Kind | label: Str    | one: Str          | many: Str {
 pub data Census { counts: [u16; 4] }
 
 pub fn Census.new(world: World) -> Census {
+  claim result.has_every_kind() == has_all_four_kinds(world)
+
   Census {
     counts: [
       u16(world.patches.count(patch => patch.moss > 0)),

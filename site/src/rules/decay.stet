@@ -3,7 +3,7 @@
 import ./dice { Dice }
 import ./layout { patch_count }
 import ./units { transfer }
-import ./world { Air, Patch, World, same_animals, same_matter }
+import ./world { Air, Patch, World, same_animals, same_matter, same_plants }
 
 // These are hourly rates in sodden ground, in parts per 100,000.
 const rotting_rate = 60
@@ -16,7 +16,7 @@ const mold_moisture = 55
 
 pub fn decay(edit world: World, edit dice: Dice) {
   claim same_matter(old world, world)
-  claim same_animals(old world, world)
+  claim same_animals(old world, world) and same_plants(old world, world)
 
   for spot in 0..patch_count {
     moisture = min(world.moisture_at(spot), 100)

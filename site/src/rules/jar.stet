@@ -7,7 +7,7 @@ import ./nature
 import ./promises { is_made, is_possible }
 import ./tending { Change }
 import ./weather { hours_a_day }
-import ./world { World, has_distinct_ids, is_uncrowded, room_air, same_matter }
+import ./world { World, has_all_four_kinds, has_distinct_ids, is_uncrowded, room_air, same_matter }
 
 const first_hour = 10
 
@@ -117,6 +117,7 @@ pub fn Jar.tend(edit self, change: Change) {
 pub fn Jar.pass_hour(edit self) {
   claim same_matter(old @world, @world)
   claim nature.moved_a_step_at_most(old @world, @world)
+  claim if has_all_four_kinds(@world) { has_all_four_kinds(old @world) }
   claim nature.pass_hour.calls.size == if old @is_sealed() { 1 } else { 0 }
   claim @setting == old @setting and @seed == old @seed
   claim match old @seal {

@@ -4,7 +4,7 @@ import ./climate { Climate }
 import ./dice { Dice }
 import ./layout { Spot, neighbors, patch_count }
 import ./units { Units, transfer }
-import ./world { Air, Patch, World, same_animals, same_matter }
+import ./world { Air, Patch, World, has_ferns, has_moss, same_animals, same_matter }
 
 // A plant grows to `full_size` units of carbon, at a rate of `vigor` if it has `enough_light`. It's
 // content with a moisture from `driest` to `wettest`.
@@ -37,6 +37,8 @@ data Habitat { light: Int, warmth: Int, moisture: Int, mold: Int }
 pub fn grow_plants(edit world: World, climate: Climate, edit dice: Dice) {
   claim same_matter(old world, world)
   claim same_animals(old world, world)
+  claim if has_moss(world) { has_moss(old world) }
+  claim if has_ferns(world) { has_ferns(old world) }
 
   for spot in 0..patch_count {
     invariant same_matter(old world, world)

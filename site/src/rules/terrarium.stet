@@ -8,6 +8,7 @@ import ./promises { is_made, is_possible }
 import ./recipes { Recipe }
 import ./tending { Change, Refusal }
 import ./weather { days_a_year, hours_a_day }
+import ./world { has_all_four_kinds }
 
 // A longer absence counts as this long, so that a wrong clock can't hang the page.
 const longest_absence = days_a_year * hours_a_day
@@ -22,6 +23,9 @@ pub type Terrarium {
 }
   // The page asks before each of these two. Nothing else can open a sealed jar, or replace it.
   claim every method except [lift_lid, start_over] { keeps_the_lid_on(old @jar, @jar) }
+  // The record never falls, and only time can raise it.
+  claim every method { @record >= old @record }
+  claim every method except [pass_hours, catch_up] { @record == old @record }
 
 pub Terrarium is Json
 
@@ -89,8 +93,37 @@ pub fn Terrarium.move_to(edit self, sill: Sill) {
   @jar.move_to(sill)
 }
 
+// Whether a sealed jar has lived just this many hours, and the record has kept step with it.
+spec fn has_lived(hours: Int, before: Terrarium, after: Terrarium) -> Bool {
+  days = after.jar.sealed_days()
+  after.jar.hour == before.jar.hour + hours
+    and after.jar.setting == before.jar.setting
+    and after.record <= max(before.record, days)
+    and (has_all_four_kinds(before.jar.world) or after.record == before.record)
+    and if has_all_four_kinds(after.jar.world) and days > before.jar.sealed_days() {
+      after.record >= days
+    }
+}
+
 pub fn Terrarium.pass_hours(edit self, hours: Int) {
-  for _ in 0..hours {
+  claim if old @jar.is_sealed() {
+    has_lived(max(0, hours), old self, self)
+  } else {
+    identical(self, old self)
+  }
+
+  // Hurried hours come on top of real ones.
+  claim @caught_up_to == old @caught_up_to
+
+  for lived in 0..hours {
+    invariant keeps_the_lid_on(old @jar, @jar) and @record >= old @record
+    invariant if has_all_four_kinds(@jar.world) { has_all_four_kinds(old @jar.world) }
+    invariant if old @jar.is_sealed() {
+      has_lived(lived, old self, self)
+    } else {
+      identical(self, old self)
+    }
+
     days_before = @jar.sealed_days()
     @jar.pass_hour()
     if @jar.sealed_days() == days_before { continue }
@@ -106,6 +139,20 @@ pub fn Terrarium.is_caught_up(self, now: Moment) -> Bool {
 // A sealed jar lives an hour for each real one, whether or not the page is open. This returns how
 // many it has just lived.
 pub fn Terrarium.catch_up(edit self, now: Moment) -> Int {
+  spec away = max(0, now.micros() - old @caught_up_to.micros())
+  spec an_hour = 3_600_000_000
+  claim if old @jar.is_sealed() {
+    result == min(away / an_hour, 8760) and has_lived(result, old self, self)
+  } else {
+    result == 0 and identical(self, old self)
+  }
+
+  // No hour is lived twice, and the part of one that's left over isn't lost.
+  claim if old @jar.is_sealed() { now.micros() - @caught_up_to.micros() == away % an_hour }
+
+  // The page misses nothing by asking this first.
+  claim if old @is_caught_up(now) { result == 0 and @caught_up_to == old @caught_up_to }
+
   if not @jar.is_sealed() { return 0 }
   hours = max(0, (now - @caught_up_to).ms() / 1h.ms())
 

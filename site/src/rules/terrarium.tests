@@ -58,3 +58,61 @@ test "the record stops on the day that a kind dies out" {
   expect terrarium.record == loss.day - 1
   expect story(terrarium).count(line => line == "It's too dark.") == 1
 }
+
+type Hours = Int where 0 <= it <= 30
+type Minutes = Int where -200 <= it <= 2000
+
+type Deed =
+  | seal
+  | lift
+  | tend(Change)
+  | turn(i8)
+  | shade(Shade)
+  | move_to(Sill)
+  | start_over(Recipe)
+  | hurry(Hours)
+  | stay_away(Minutes)
+
+type Deeds = List<Deed> where it.size <= 16
+
+test "whatever its keeper does, a terrarium counts as a stopwatch would, and can be saved" (
+  deeds: Deeds,
+) {
+  var terrarium = sealed(), now = Clock.now()
+  var is_sealed = true, hours = 0, spare_minutes = 0
+  for deed in deeds {
+    match deed {
+      :seal => terrarium.put_lid_on(now)
+      :lift => terrarium.lift_lid()
+      :tend(change) => terrarium.tend(change) catch refusal {
+        expect (refusal == :lid_on) == is_sealed
+      }
+      :turn(panes) => terrarium.turn(panes)
+      :shade(shade) => terrarium.shade(shade)
+      :move_to(sill) => terrarium.move_to(sill)
+      :start_over(recipe) => terrarium.start_over(recipe, 2)
+      :hurry(more) => {
+        terrarium.pass_hours(more)
+        hours += more
+      }
+      :stay_away(minutes) => {
+        now += 1m * minutes
+        _ = terrarium.catch_up(now)
+        spare_minutes = max(0, spare_minutes + minutes)
+        hours += spare_minutes / 60
+        spare_minutes %= 60
+      }
+    }
+
+    if deed == :seal { is_sealed = true }
+    if deed is :lift | :start_over(_) { is_sealed = false }
+    if not is_sealed {
+      hours = 0
+      spare_minutes = 0
+    }
+
+    expect terrarium.jar.is_sealed() == is_sealed and terrarium.jar.sealed_days() == hours / 24
+  }
+
+  expect json.decode<Terrarium>(json.encode(terrarium)) == terrarium
+}

@@ -5,7 +5,7 @@ import ./climate { Climate }
 import ./dice { Dice }
 import ./layout { Pane, neighbors, pane_count, patch_count, spot_below }
 import ./units { Units, transfer }
-import ./world { World, capacity, same_animals, same_matter }
+import ./world { World, capacity, same_animals, same_matter, same_plants }
 
 // Beads that have grown past this may run down their pane, and by twice this they're sure to.
 pub const heavy_beads = 120
@@ -18,7 +18,7 @@ const wicking_moisture = 40
 
 pub fn cycle_water(edit world: World, climate: Climate, edit dice: Dice) {
   claim same_matter(old world, world)
-  claim same_animals(old world, world)
+  claim same_animals(old world, world) and same_plants(old world, world)
 
   evaporate(edit world, climate)
   clear_warm_glass(edit world, climate)

@@ -91,6 +91,27 @@ pub spec fn is_uncrowded(world: World) -> Bool {
   world.population(:springtail) <= 120 and world.population(:snail) <= 14
 }
 
+pub spec fn has_moss(world: World) -> Bool {
+  any patch in world.patches { patch.moss > 0 }
+}
+
+pub spec fn has_ferns(world: World) -> Bool {
+  any patch in world.patches { patch.fern > 0 }
+}
+
+pub spec fn has_all_four_kinds(world: World) -> Bool {
+  has_moss(world)
+    and has_ferns(world)
+    and any animal in world.animals { animal.species == :springtail }
+    and any animal in world.animals { animal.species == :snail }
+}
+
+pub spec fn same_plants(before: World, after: World) -> Bool {
+  every spot, patch in after.patches {
+    patch.moss == before.patches[spot].moss and patch.fern == before.patches[spot].fern
+  }
+}
+
 pub spec fn same_animals(before: World, after: World) -> Bool {
   identical(after.animals, before.animals) and after.next_id == before.next_id
 }
