@@ -6,7 +6,7 @@ import ./dice { Dice }
 import ./layout { is_within_a_step }
 import ./plants { grow_plants }
 import ./steering { move_animals }
-import ./water { cycle_water }
+import ./water { cycle_water, only_cool_glass_gained }
 import ./world { World, comes_from, has_all_four_kinds, same_matter }
 
 // Whether each animal is within a step of where it was, or if it's newborn, of where one of its
@@ -22,6 +22,7 @@ pub spec fn moved_a_step_at_most(before: World, after: World) -> Bool {
 pub fn pass_hour(edit world: World, climate: Climate, edit dice: Dice) {
   claim same_matter(old world, world)
   claim moved_a_step_at_most(old world, world)
+  claim only_cool_glass_gained(climate, old world, world)
 
   // Once a kind has died out, the jar never has all four again.
   claim if has_all_four_kinds(world) { has_all_four_kinds(old world) }

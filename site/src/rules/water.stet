@@ -16,9 +16,21 @@ const seepage = 100
 // Gravel gives its water back to soil whose moisture is below this.
 const wicking_moisture = 40
 
+// Whether each pane that has gained water is cooler than the one across the jar from it.
+pub spec fn only_cool_glass_gained(climate: Climate, before: World, after: World) -> Bool {
+  every pane in 0..pane_count {
+    after.beads[pane] <= before.beads[pane] or is_cooler_than_across(pane, climate)
+  }
+}
+
+spec fn is_cooler_than_across(pane: Pane, climate: Climate) -> Bool {
+  climate.glass_warmth(pane) < climate.glass_warmth(if pane < 12 { pane + 12 } else { pane - 12 })
+}
+
 pub fn cycle_water(edit world: World, climate: Climate, edit dice: Dice) {
   claim same_matter(old world, world)
   claim same_animals(old world, world) and same_plants(old world, world)
+  claim only_cool_glass_gained(climate, old world, world)
 
   evaporate(edit world, climate)
   clear_warm_glass(edit world, climate)
@@ -61,9 +73,7 @@ fn condense(edit world: World, climate: Climate) {
 
   // A pane gains water only if it's cooler than the one across the jar from it.
   claim every pane in 0..pane_count {
-    world.beads[pane] == old world.beads[pane]
-      or climate.glass_warmth(pane)
-        < climate.glass_warmth(if pane < 12 { pane + 12 } else { pane - 12 })
+    world.beads[pane] == old world.beads[pane] or is_cooler_than_across(pane, climate)
   }
 
   vapor = world.air.vapor
