@@ -34,3 +34,19 @@ test "turning cures a dry side, as the advice says" {
   for _ in 0..5 * 24 { jar.pass_hour() }
   expect troubles_of(jar) == []
 }
+
+test "the ninth snail is too many" {
+  var jar = Jar(Recipe.woodland.world(), 1)
+  for _ in 0..6 { jar.tend(:add(:snail, none)) }
+  expect troubles_of(jar) == []
+  jar.tend(:add(:snail, none))
+  expect troubles_of(jar) == [:overgrazed]
+}
+
+test "mold is spreading once it harms three patches" {
+  var world = Recipe.woodland.world()
+  for spot, mold in [61, 61, 60] { world.patches[spot].mold = mold }
+  expect troubles_of(Jar(world, 1)) == []
+  world.patches[2].mold = 61
+  expect troubles_of(Jar(world, 1)) == [:moldy]
+}
