@@ -17,6 +17,25 @@ test "the coolest glass is across from the sun, and turning the jar moves it" {
   expect coolest_pane(Setting { sill: :south }, 12) == 12
 }
 
+test "an afternoon in the west mirrors a morning in the east" {
+  // The sun is at 65 degrees, across from 245. The window's chill pulls that toward 270.
+  expect coolest_pane(Setting { sill: :west }, 15) == 17
+}
+
+test "with no sun on the north sill, the glass by the window is coolest all day" {
+  expect coolest_pane(Setting { sill: :north }, each(0..24)) == 0
+}
+
+test "a turned pane is as warm as the one whose place it took" (
+  setting: Setting,
+  hour: u16,
+  pane: Pane,
+) {
+  unturned = Climate(Setting { ..setting, turn: 0 }, hour, 1)
+  expect Climate(setting, hour, 1).glass_warmth(pane)
+    == unturned.glass_warmth((pane + setting.turn) % pane_count)
+}
+
 test "at night it's dark, and the glass by the window is coolest" (sill: Sill) {
   expect Climate(Setting { sill }, 0, 0).light_at(0) == 0
   expect coolest_pane(Setting { sill }, 0) == 0

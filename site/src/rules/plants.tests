@@ -1,5 +1,6 @@
 import ./climate { Setting }
 import ./helpers { ground_of }
+import ./layout { spots }
 import ./world { room_air }
 
 const noon = Climate(Setting {}, 12, 0)
@@ -45,4 +46,20 @@ test "moss creeps only onto damp ground" {
   world.patches[1].water = 700
   later = after_hours(world, noon, 4000)
   expect later.patches[1].moss > 0 and later.patches.count(patch => patch.moss > 0) == 2
+}
+
+test "thick mold kills the moss in its patch, and thin mold doesn't" {
+  mossy = Patch { water: 700, moss: 200, mold: 60 }
+  expect after_hours(ground_of(mossy), noon, 200).patches[0].moss >= 200
+  expect after_hours(ground_of(Patch { ..mossy, mold: 900 }), noon, 200).patches[0].moss == 0
+}
+
+test "a grown fern's spores take root, but never beside another fern" {
+  var world = ground_of(Patch { water: 700 })
+  world.air.carbon_dioxide = 900_000
+  world.patches[0].fern = 2000
+  later = after_hours(world, noon, 12_000)
+  ferny = spots.filter(spot => later.patches[spot].fern > 0)
+  expect ferny.size > 5
+  expect ferny.all(spot => not neighbors(spot).any(other => ferny.has(other)))
 }
