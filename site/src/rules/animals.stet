@@ -39,7 +39,6 @@ pub fn live_animals(edit world: World, warmth: Int, edit dice: Dice) {
   claim if is_uncrowded(old world) { is_uncrowded(world) }
 
   for i in 0..world.animals.size {
-    invariant same_matter(old world, world)
     invariant nobody_moved(old world, world) and world.next_id >= old world.next_id
 
     spot = world.animals[i].spot

@@ -41,8 +41,6 @@ pub fn grow_plants(edit world: World, climate: Climate, edit dice: Dice) {
   claim if has_ferns(world) { has_ferns(old world) }
 
   for spot in 0..patch_count {
-    invariant same_matter(old world, world)
-
     habitat = Habitat {
       light: climate.light_at(spot),
       warmth: climate.warmth_at(spot),

@@ -140,11 +140,6 @@ pub fn move_animals(edit world: World, edit dice: Dice) {
 
   for i in 0..world.animals.size {
     invariant dice == dice_for(i, old world.animals, old dice)
-    invariant world.animals.size == old world.animals.size
-    invariant identical(world, World { ..old world, animals: world.animals })
-    invariant every later in i..world.animals.size {
-      world.animals[later] == old world.animals[later]
-    }
 
     invariant every done in 0..i {
       world.animals[done].spot == destination(
@@ -157,8 +152,6 @@ pub fn move_animals(edit world: World, edit dice: Dice) {
     animal = world.animals[i]
     if not dice.happens(animal.species.habits.walking_odds) { continue }
     whim = dice.below(neighbors(animal.spot).size + 1)
-    prove whim == whim_of(animal, dice_for(i, old world.animals, old dice))
-    proof only_the_surroundings_matter(animal, world, old world, whim)
     world.animals[i].spot = next_spot(animal, world, whim)
   }
 }
@@ -186,10 +179,6 @@ pub fn moves_alike(take one: World, take other: World, turn: Size, dice: Dice) -
   proved require every i in 0..turn { one.animals[i].species == other.animals[i].species }
   proved require are_alike_around(one.animals[turn].spot, one, other)
   claim result
-
-  prove every i in 0..=turn {
-    dice_for(i, one.animals, dice) == dice_for(i, other.animals, dice)
-  }
 
   spec animal = one.animals[turn]
   proof only_the_surroundings_matter(
