@@ -4,6 +4,7 @@ import ./census { Census }
 import ./climate { Setting, Shade, Sill }
 import ./diary { Diary }
 import ./jar { Jar, is_only_aired, is_only_set_to, keeps_the_lid_on }
+import ./layout { pane_count }
 import ./promises { is_made, is_possible }
 import ./recipes { Recipe }
 import ./tending { Change, Refusal }
@@ -77,6 +78,7 @@ pub fn Terrarium.tend(edit self, change: Change) {
 
 pub fn Terrarium.turn(edit self, panes: Int) {
   claim is_only_set_to(Setting { ..old @jar.setting, turn: @jar.setting.turn }, old @jar, @jar)
+  claim (old @jar.setting.turn + panes - @jar.setting.turn) % pane_count == 0
 
   @jar.turn(panes)
 }
@@ -89,6 +91,7 @@ pub fn Terrarium.shade(edit self, shade: Shade) {
 
 pub fn Terrarium.move_to(edit self, sill: Sill) {
   claim is_only_set_to(Setting { ..old @jar.setting, sill: @jar.setting.sill }, old @jar, @jar)
+  claim @jar.is_sealed() or @jar.setting.sill == sill
 
   @jar.move_to(sill)
 }
