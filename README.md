@@ -35,26 +35,52 @@ and some care, it can keep them all for years.
 
 These are **proved**, for every call that returns. That none panics is only tested.
 
-- **While the lid is on, the whole units of water and of carbon never change.** That's a claim on
-  the type `Jar`, so no handler can break it, and a save that does is refused. An hour keeps the
-  oxygen too, counting what's in carbon dioxide. The ledgers' rows add up to the totals.
-- **Any addition or removal is an opening.** It leaves the lid off and the count at zero, and one
-  that's refused changes nothing. Turning and shading change neither the contents nor the count.
-  Each hour that a sealed jar lives adds just one to its sealed hours.
-- **Animals move toward what they need, by their immediate surroundings alone.** An animal rests,
-  or picks the patch that best meets its need from among its own and those that touch it. Nothing
-  further off can change that choice. One that's dying of thirst never steps from dry ground to
-  drier, and one that's starving but not thirsty never leaves food for none. Which patches touch,
-  and that animals don't rest forever, is only tested.
-- **Dew forms only on glass that's cooler than the glass across the jar from it.** Which side is
-  cooler, for each sill and turn, is only tested.
-- **Lift the lid and New jar act only after a yes.** This one relies on Stet's experimental model of pages.
+- **While the lid is on, the whole units of water and of carbon never change.** Nor do the layers,
+  the sill, or the oxygen, counting what's in carbon dioxide. That covers hurried hours, absences
+  and every other change that the page saves without asking. The ledgers' rows add up to the
+  totals. That each row has the right stock is only tested.
+- **Only Lift the lid and New jar open or replace a sealed jar, and each acts only after a yes.**
+  This relies on Stet's experimental model of pages. Which question was asked is only tested.
+- **Lifting the lid resets the count, lets in the room's air, and changes nothing else in the jar.**
+  Turning and shading change only the turn and the shade.
+- **Any addition or removal is an opening.** It's refused until the lid has been lifted, and leaves
+  the lid off and the count at zero. It's then accepted just when there's room or something to
+  take, except that water and life need soil first, and the last scoop stays while anything lives
+  in it. It adds or takes only what it names, along with what's in that, as rules/promises.stet
+  sets out. One that's refused changes nothing. The reason given, how many animals one removal
+  takes, and working out the mean moisture and which ferns stand beside a patch, are only tested.
+- **The count is the time lived.** A sealed jar lives each hour that it's hurried, and each whole
+  hour of an absence, up to a year. No hour counts twice, and spare minutes are carried over. That
+  the page passes in the right time, and hurries at the right pace, is only tested.
+- **The record never falls, and rises only to the count, while all four kinds are alive.** It does
+  rise then, and a sealed jar that has lost a kind never has all four again.
+- **Animals move toward what they need, by their immediate surroundings alone.**
+  - Each hour, a roll of the dice against its species' odds decides whether an animal walks. If so,
+    it picks the best patch from among its own and those that touch it. After six hours of thirst
+    that's the dampest, and otherwise the one with most food if it's hungry, or the dampest if it
+    isn't. Any patch with enough is as good as another.
+  - Given the same dice and surroundings, nothing further off changes whether it walks, or where.
+    The whole jar shares the hour's dice, so events elsewhere can change which roll it gets. That
+    the rolls are fair is only tested, and so is which patches touch.
+  - A whole hour moves it one step at most, and a newborn appears within a step of where one of its
+    kind was.
+  - One that's dying of thirst never steps from dry ground to drier, and one that's starving but
+    not thirsty never leaves food for none. If what it lacks is a step away, its step finds some.
+- **The jar never holds more than 120 springtails or 14 snails.**
+- **In any hour, dew gathers only on glass that's cooler than the glass across the jar from it.**
+  That it gathers at all, and which side is cooler for each sill and turn, is only tested.
+
+These are **checked as the page runs**:
+
+- A save is refused if its totals don't match its seal, or if its animals are too many or share an
+  id. One whose seal or record was edited to suit can't be told from a true one.
+- No stock goes below zero or above a billion units.
 
 These are **only tested**:
 
 - that drips make damp and dry neighborhoods, and that turning the jar swaps them
 - how plants grow, animals feed and breed, and leaves rot, and that a good jar outlasts a bad one
-- the advice, the diary, the record, saving, two tabs at once, and the time between visits
+- the advice, the diary, saving, and two tabs at once
 - what the page shows: its figures, lists, trend lines and moisture map, and on the canvas the
   soil's dampness, the moss and the mist. The rest of the picture was checked by eye.
 
@@ -62,7 +88,8 @@ Other things that you might notice:
 
 - An absence of more than a year counts as a year. A hidden tab keeps real time.
 - Every tab shows the same jar, and each one that's visible hurries it along at its own pace.
-- The jar has room for four scoops each of gravel and soil, 120 springtails and 14 snails.
+- If two tabs save within a few milliseconds, the browser may lose one's change. No proof covers that.
+- The jar has room for four scoops each of gravel and soil.
 - Living things hold carbon but no water. A lone animal can breed.
 
 ## The code
