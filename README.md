@@ -52,8 +52,10 @@ These are **proved**, for every call that returns. That none panics is only test
 - **The count is the time lived.** A sealed jar lives each hour that it's hurried, and each whole
   hour of an absence, up to a year. No hour counts twice, and spare minutes are carried over. That
   the page passes in the right time, and hurries at the right pace, is only tested.
-- **The record never falls, and rises only to the count, while all four kinds are alive.** It does
-  rise then, and a sealed jar that has lost a kind never has all four again.
+- **The record never falls, and never rises past the count.** It keeps up with the count while all
+  four kinds are alive. A sealed jar that has lost a kind never has all four again, and no later
+  absence or hurried stretch raises the record. That it stops on the very day of the loss, within
+  one such stretch, is only tested.
 - **Animals move toward what they need, by their immediate surroundings alone.**
   - Each hour, a roll of the dice against its species' odds decides whether an animal walks. If so,
     it picks the best patch from among its own and those that touch it. After six hours of thirst
