@@ -1,3 +1,4 @@
+import json
 import test_tabs { becomes_true, css, role, wait }
 import ./helpers { amounts, days_shown, first_visit, return_to, saved_jar, woodland_after }
 import ./rules/world { World, room_air }
@@ -131,6 +132,30 @@ test "a press that's under way as another tab seals the jar doesn't open it" {
   other.click("Put the lid on")
   one.pointer_up()
   expect saved_jar(one).is_sealed() and saved_jar(one).world.gravel == 2
+}
+
+test "a yes to a new jar doesn't throw away one that another tab has since sealed" {
+  tab = first_visit()
+  tab.click("Snail bog")
+  tab.store(:local, "terrarium", json.encode(woodland_after(10)))
+  tab.click("Start over")
+  expect days_shown(tab) == "10"
+  expect tab.is_visible("Lift the lid first.")
+}
+
+test "a yes to lifting the lid doesn't give up more days than the question named" {
+  tab = return_to(woodland_after(0))
+  tab.click("Lift the lid")
+  tab.store(:local, "terrarium", json.encode(woodland_after(10)))
+  expect tab.has_text(css("dialog"), "the count of 0 sealed days")
+  tab.click("Lift it")
+  expect days_shown(tab) == "10"
+  expect tab.is_visible("The count has gone up since you were asked, so the lid is still on.")
+
+  tab.click("Lift the lid")
+  expect tab.has_text(css("dialog"), "the count of 10 sealed days")
+  tab.click("Lift it")
+  expect not saved_jar(tab).is_sealed()
 }
 
 test "a damaged save gives a new jar, and says so" {
