@@ -9,7 +9,7 @@ import ./views/vigil { LidButton, Pacing, Record, SealedDays, Shading, Turning, 
 import ./views/workbench { FreshStarts, Workbench }
 
 // Neither of these can be undone, so each needs a yes.
-claim before keeper.lift_lid() { dialog.confirm returned true }
+claim before keeper.lift_lid(_) { dialog.confirm returned true }
 claim before keeper.start_over(_) { dialog.confirm returned true }
 
 // There's no other way to open the jar or to replace it. `set_pace` saves only the pace.

@@ -103,7 +103,8 @@ fn put_lid_on() {
 action ask_to_lift_lid() {
   skip if running
 
-  count = @jar.sealed_days().with_noun("sealed day", "sealed days")
+  days = @jar.sealed_days()
+  count = days.with_noun("sealed day", "sealed days")
   detail = "Fresh air gets in and you can replant, but the count of {count} goes back to zero."
   if await dialog.confirm(
     "Lift the lid?",
@@ -112,11 +113,11 @@ action ask_to_lift_lid() {
     decline: "Leave it on",
     is_destructive: true,
   ) {
-    lift_lid()
+    lift_lid(days)
   }
 }
 
-pub fn lift_lid() { @saved.change(it => it.lift_lid()) }
+pub fn lift_lid(days_agreed: Int) { @saved.change(it => it.lift_lid(days_agreed)) }
 
 pub fn set_pace(choice: Pace) {
   @is_time_lapse = choice == :time_lapse

@@ -22,8 +22,8 @@ pub type Terrarium {
   pub readonly diary: Diary = Diary {},
   pub readonly record: Int = 0,
 }
-  // The page asks before each of these two. Nothing else can open a sealed jar, or replace it.
-  claim every method except [lift_lid, start_over] { keeps_the_lid_on(old @jar, @jar) }
+  // Nothing else can open a sealed jar, or replace it.
+  claim every method except [lift_lid] { keeps_the_lid_on(old @jar, @jar) }
   // The record never falls, and only time can raise it.
   claim every method { @record >= old @record }
   claim every method except [pass_hours, catch_up] { @record == old @record }
@@ -35,7 +35,7 @@ pub fn Terrarium.new(recipe: Recipe, seed: u32, now: Moment) -> Terrarium {
 }
 
 pub fn Terrarium.start_over(edit self, recipe: Recipe, seed: u32) {
-  claim not @jar.is_sealed()
+  claim succeeds == not old @jar.is_sealed()
 
   @jar = Jar(recipe.world(), seed)
   @diary = Diary {}
@@ -56,8 +56,11 @@ pub fn Terrarium.put_lid_on(edit self, now: Moment) {
   @diary.count(Census(@jar.world))
 }
 
-pub fn Terrarium.lift_lid(edit self) {
-  claim is_only_aired(old @jar, @jar)
+// `days_agreed` is the count that its keeper has agreed to give up. The count can go up while
+// they're deciding.
+pub fn Terrarium.lift_lid(edit self, days_agreed: Int) {
+  claim succeeds == (old @jar.sealed_days() <= days_agreed)
+  claim if fails { identical(self, old self) } else { is_only_aired(old @jar, @jar) }
 
   if @jar.is_sealed() { @diary.note(@jar.day(), :opened(@jar.sealed_days())) }
   @jar.lift_lid()

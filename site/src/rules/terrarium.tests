@@ -37,9 +37,9 @@ test "nothing is added or removed until the lid has been lifted" (change: Change
 test "the record outlasts an opening and a new jar" {
   var terrarium = sealed()
   terrarium.pass_hours(8 * 24)
-  terrarium.lift_lid()
+  terrarium.lift_lid(8)
   terrarium.tend(:add(:snail, none))
-  terrarium.lift_lid()
+  terrarium.lift_lid(0)
   expect story(terrarium).count(line => line == "The lid came off after 8 sealed days.") == 1
   expect story(terrarium).has("7 days without being opened!")
   terrarium.start_over(:empty, 2)
@@ -83,7 +83,7 @@ test "whatever its keeper does, a terrarium counts as a stopwatch would, and can
   for deed in deeds {
     match deed {
       :seal => terrarium.put_lid_on(now)
-      :lift => terrarium.lift_lid()
+      :lift => terrarium.lift_lid(hours / 24)
       :tend(change) => terrarium.tend(change) catch refusal {
         expect (refusal == :lid_on) == is_sealed
       }
