@@ -37,10 +37,11 @@ These are **proved**, for every call that returns. That none panics is only test
 
 - **While the lid is on, the whole units of water and of carbon never change.** Nor do the layers,
   the sill, or the oxygen, counting what's in carbon dioxide. That covers hurried hours, absences
-  and every other change that the page saves without asking. The ledgers' rows add up to the
+  and every other change that the page saves. The ledgers' rows add up to the
   totals. That each row has the right stock is only tested.
-- **Only Lift the lid and New jar open or replace a sealed jar, and each acts only after a yes.**
-  This relies on Stet's experimental model of pages. Which question was asked is only tested.
+- **Only Lift the lid opens a sealed jar, and only an open jar can be replaced.** Each needs a yes,
+  and the lid stays on if the count has passed the one that was agreed to. This relies on Stet's
+  experimental model of pages. What the question says, including that count, is only tested.
 - **Lifting the lid resets the count, lets in the room's air, and changes nothing else in the jar.**
   Turning and shading change only the turn and the shade.
 - **Any addition or removal is an opening.** It's refused until the lid has been lifted, and leaves

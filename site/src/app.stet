@@ -16,12 +16,7 @@ claim before keeper.start_over(_) { dialog.confirm returned true }
 claim never uses Terrarium.lift_lid except [keeper.lift_lid]
 claim never uses Terrarium.start_over except [keeper.start_over]
 
-claim never uses Storage.set except [
-  keeper.look_after,
-  keeper.lift_lid,
-  keeper.start_over,
-  keeper.set_pace,
-]
+claim never uses Storage.set except [keeper.look_after, keeper.lift_lid, keeper.set_pace]
 
 view Page() {
   <main class="page">

@@ -45,7 +45,7 @@ pub live has_saving_failed = @saved.has_failed
 
 fn new_seed() -> u32 { u32(Random.below(1 << 32)) }
 
-// Every change that's made without asking goes through here, as app.stet claims.
+// Every change but lifting the lid goes through here, as app.stet claims.
 fn look_after<R: Owned, E>(deed: pure fn(edit Terrarium) -> R fails E) -> R fails E {
   @saved.change(it => without_opening(edit it, deed))
 }
@@ -82,7 +82,7 @@ pub action ask_to_start_over(recipe: Recipe) {
 
 pub fn start_over(recipe: Recipe) {
   seed = new_seed()
-  @saved.change(it => it.start_over(recipe, seed))
+  look_after(it => it.start_over(recipe, seed)) catch refusal { toasts.show(refusal.reason) }
 }
 
 pub fn turn(panes: Int) { look_after(it => it.turn(panes)) }
@@ -117,7 +117,9 @@ action ask_to_lift_lid() {
   }
 }
 
-pub fn lift_lid(days_agreed: Int) { @saved.change(it => it.lift_lid(days_agreed)) }
+pub fn lift_lid(days_agreed: Int) {
+  @saved.change(it => it.lift_lid(days_agreed)) catch refusal { toasts.show(refusal.reason) }
+}
 
 pub fn set_pace(choice: Pace) {
   @is_time_lapse = choice == :time_lapse

@@ -17,6 +17,7 @@ pub table Refusal | reason: Str {
   already_growing | "That's already growing there."
   soil_in_use     | "Things are living in that last scoop of soil."
   lid_on          | "Lift the lid first."
+  count_went_up   | "The count has gone up since you were asked, so the lid is still on."
 }
 
 // These two are for each patch.

@@ -36,7 +36,9 @@ pub fn Terrarium.new(recipe: Recipe, seed: u32, now: Moment) -> Terrarium {
 
 pub fn Terrarium.start_over(edit self, recipe: Recipe, seed: u32) {
   claim succeeds == not old @jar.is_sealed()
+  claim if fails { identical(self, old self) } else { not @jar.is_sealed() }
 
+  if @jar.is_sealed() { fail Refusal.lid_on }
   @jar = Jar(recipe.world(), seed)
   @diary = Diary {}
 }
@@ -62,6 +64,7 @@ pub fn Terrarium.lift_lid(edit self, days_agreed: Int) {
   claim succeeds == (old @jar.sealed_days() <= days_agreed)
   claim if fails { identical(self, old self) } else { is_only_aired(old @jar, @jar) }
 
+  if @jar.sealed_days() > days_agreed { fail Refusal.count_went_up }
   if @jar.is_sealed() { @diary.note(@jar.day(), :opened(@jar.sealed_days())) }
   @jar.lift_lid()
 }

@@ -90,7 +90,11 @@ test "whatever its keeper does, a terrarium counts as a stopwatch would, and can
       :turn(panes) => terrarium.turn(panes)
       :shade(shade) => terrarium.shade(shade)
       :move_to(sill) => terrarium.move_to(sill)
-      :start_over(recipe) => terrarium.start_over(recipe, 2)
+      :start_over(recipe) => if is_sealed {
+        expect terrarium.start_over(recipe, 2) fails Refusal.lid_on
+      } else {
+        terrarium.start_over(recipe, 2)
+      }
       :hurry(more) => {
         terrarium.pass_hours(more)
         hours += more
@@ -105,7 +109,7 @@ test "whatever its keeper does, a terrarium counts as a stopwatch would, and can
     }
 
     if deed == :seal { is_sealed = true }
-    if deed is :lift | :start_over(_) { is_sealed = false }
+    if deed == :lift { is_sealed = false }
     if not is_sealed {
       hours = 0
       spare_minutes = 0
