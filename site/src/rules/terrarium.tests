@@ -28,6 +28,14 @@ test "a clock that jumps far ahead and back costs a year, and then time goes on"
   expect terrarium.diary.counts.size == 180 and terrarium.diary.entries.size <= 60
 }
 
+test "a clock that's put back and then right again adds no time" {
+  var terrarium = sealed()
+  start = Clock.now()
+  wrong_by = each(48h, 200_000h)
+  expect [48h, 48h - wrong_by, 48h].map(gap => terrarium.catch_up(start + gap)) == [48, 0, 0]
+  expect terrarium.jar.sealed_days() == 2
+}
+
 test "nothing is added or removed until the lid has been lifted" (change: Change) {
   var terrarium = sealed()
   expect terrarium.tend(change) fails Refusal.lid_on
