@@ -159,6 +159,9 @@ pub fn Terrarium.catch_up(edit self, now: Moment) -> Int {
   // No hour is lived twice, and the part of one that's left over isn't lost.
   claim if old @jar.is_sealed() { now.micros() - @caught_up_to.micros() == away % an_hour }
 
+  // Whatever the clock reads, the hours that have been lived stay behind it.
+  claim @caught_up_to.micros() >= old @caught_up_to.micros() + result * an_hour
+
   // The page misses nothing by asking this first.
   claim if old @is_caught_up(now) { result == 0 and @caught_up_to == old @caught_up_to }
 

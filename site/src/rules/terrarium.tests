@@ -36,6 +36,23 @@ test "a clock that's put back and then right again adds no time" {
   expect terrarium.jar.sealed_days() == 2
 }
 
+type Visit { minutes_later: u8, is_clock_wrong: Bool }
+type Visits = List<Visit> where it.size <= 12
+
+test "however often its clock falls behind, a jar ends up having lived the true time" (
+  visits: Visits,
+  minutes_behind: u16,
+) {
+  var terrarium = sealed(recipe: :empty), minutes = 0, lived = 0
+  start = Clock.now()
+  for visit in visits {
+    minutes += visit.minutes_later
+    error = if visit.is_clock_wrong { Int(minutes_behind) } else { 0 }
+    lived += terrarium.catch_up(start + 1m * (minutes - error))
+    expect if error == 0 { lived == minutes / 60 } else { lived <= minutes / 60 }
+  }
+}
+
 test "nothing is added or removed until the lid has been lifted" (change: Change) {
   var terrarium = sealed()
   expect terrarium.tend(change) fails Refusal.lid_on
