@@ -51,8 +51,9 @@ These are **proved**, for every call that returns. That none panics is only test
   sets out. One that's refused changes nothing. The reason given, how many animals one removal
   takes, and working out the mean moisture and which ferns stand beside a patch, are only tested.
 - **The count is the time lived.** A sealed jar lives each hour that it's hurried, and each whole
-  hour of an absence, up to a year. No hour counts twice, and spare minutes are carried over. That
-  the page passes in the right time, and hurries at the right pace, is only tested.
+  hour of an absence, up to a year. Spare minutes are carried over, and a clock that's put back
+  and then right again counts no hour twice. That time goes on while the clock is behind, and that
+  the page passes in the right time and hurries at the right pace, are only tested.
 - **The record never falls, and never rises past the count.** It keeps up with the count while all
   four kinds are alive. A sealed jar that has lost a kind never has all four again, and no later
   absence or hurried stretch raises the record. That it stops on the very day of the loss, within

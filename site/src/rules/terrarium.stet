@@ -1,5 +1,6 @@
 // All that's kept from one visit to the next: the jar, its diary and the record.
 import json { Json }
+import time
 import ./census { Census }
 import ./climate { Setting, Shade, Sill }
 import ./diary { Diary }
@@ -15,10 +16,12 @@ import ./world { has_all_four_kinds }
 const longest_absence = days_a_year * hours_a_day
 
 // `record` is the most sealed days that any jar has had with all four kinds alive. The jar has
-// lived through real time up to `caught_up_to`.
+// lived through real time up to `caught_up_to`, and `clock_lag` is how far the clock has been put
+// back behind that.
 pub type Terrarium {
   pub readonly jar: Jar,
   caught_up_to: Moment,
+  clock_lag: time.Milliseconds = 0s,
   pub readonly diary: Diary = Diary {},
   pub readonly record: Int = 0,
 }
@@ -27,6 +30,10 @@ pub type Terrarium {
   // The record never falls, and only time can raise it.
   claim every method { @record >= old @record }
   claim every method except [pass_hours, catch_up] { @record == old @record }
+  // Nothing else gains or loses real time, so hurried hours come on top of real ones.
+  claim every method except [put_lid_on, catch_up] {
+    @caught_up_to == old @caught_up_to and @clock_lag == old @clock_lag
+  }
 
 pub Terrarium is Json
 
@@ -48,12 +55,13 @@ pub fn Terrarium.put_lid_on(edit self, now: Moment) {
   claim if old @jar.is_sealed() {
     identical(self, old self)
   } else {
-    @jar.seal?.hours == 0 and @caught_up_to == now
+    @jar.seal?.hours == 0 and @caught_up_to == now and @clock_lag == 0s
   }
 
   if @jar.is_sealed() { return }
   @jar.put_lid_on()
   @caught_up_to = now
+  @clock_lag = 0s
   @diary.note(@jar.day(), :sealed)
   @diary.count(Census(@jar.world))
 }
@@ -121,9 +129,6 @@ pub fn Terrarium.pass_hours(edit self, hours: Int) {
     identical(self, old self)
   }
 
-  // Hurried hours come on top of real ones.
-  claim @caught_up_to == old @caught_up_to
-
   for lived in 0..hours {
     invariant keeps_the_lid_on(old @jar, @jar) and @record >= old @record
     invariant if has_all_four_kinds(@jar.world) { has_all_four_kinds(old @jar.world) }
@@ -141,14 +146,24 @@ pub fn Terrarium.pass_hours(edit self, hours: Int) {
   }
 }
 
+// A clock that has been put back keeps its lag, so that time goes on from its new reading. Once it
+// has made up the difference it's taken to be right again, and that jump isn't an absence.
+fn Terrarium.corrected(self, now: Moment) -> Moment {
+  claim result >= @caught_up_to
+  claim if now >= @caught_up_to { result == now }
+  claim result == now or result == @caught_up_to or result - now <= @clock_lag
+
+  if now >= @caught_up_to { now } else { max(@caught_up_to, now + @clock_lag) }
+}
+
 pub fn Terrarium.is_caught_up(self, now: Moment) -> Bool {
-  @caught_up_to <= now < @caught_up_to + 1h
+  @corrected(now) - now == @clock_lag and @corrected(now) < @caught_up_to + 1h
 }
 
 // A sealed jar lives an hour for each real one, whether or not the page is open. This returns how
 // many it has just lived.
 pub fn Terrarium.catch_up(edit self, now: Moment) -> Int {
-  spec away = max(0, now.micros() - old @caught_up_to.micros())
+  spec away = (old self).corrected(now).micros() - old @caught_up_to.micros()
   spec an_hour = 3_600_000_000
   claim if old @jar.is_sealed() {
     result == min(away / an_hour, 8760) and has_lived(result, old self, self)
@@ -156,20 +171,26 @@ pub fn Terrarium.catch_up(edit self, now: Moment) -> Int {
     result == 0 and identical(self, old self)
   }
 
-  // No hour is lived twice, and the part of one that's left over isn't lost.
-  claim if old @jar.is_sealed() { now.micros() - @caught_up_to.micros() == away % an_hour }
+  // The part of an hour that's left over isn't lost.
+  claim if old @jar.is_sealed() {
+    now.micros() + @clock_lag.micros() - @caught_up_to.micros() == away % an_hour
+  }
 
-  // Whatever the clock reads, the hours that have been lived stay behind it.
+  claim if old @jar.is_sealed() and now >= old @caught_up_to { @clock_lag == 0s }
+
+  // Whatever the clock reads, an hour that has been lived is never given back to be lived again.
   claim @caught_up_to.micros() >= old @caught_up_to.micros() + result * an_hour
 
   // The page misses nothing by asking this first.
-  claim if old @is_caught_up(now) { result == 0 and @caught_up_to == old @caught_up_to }
+  claim if old @is_caught_up(now) {
+    result == 0 and @caught_up_to == old @caught_up_to and @clock_lag == old @clock_lag
+  }
 
   if not @jar.is_sealed() { return 0 }
-  hours = max(0, (now - @caught_up_to).ms() / 1h.ms())
-
-  // If the clock has been put back, time goes on from its new reading.
-  @caught_up_to = min(now, @caught_up_to + 1h * hours)
+  corrected = @corrected(now)
+  hours = (corrected - @caught_up_to).ms() / 1h.ms()
+  @clock_lag = corrected - now
+  @caught_up_to += 1h * hours
   lived = min(hours, longest_absence)
   @pass_hours(lived)
   lived

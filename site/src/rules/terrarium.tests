@@ -104,7 +104,7 @@ test "whatever its keeper does, a terrarium counts as a stopwatch would, and can
   deeds: Deeds,
 ) {
   var terrarium = sealed(), now = Clock.now()
-  var is_sealed = true, hours = 0, spare_minutes = 0
+  var is_sealed = true, hours = 0, spare_minutes = 0, minutes_put_back = 0
   for deed in deeds {
     match deed {
       :seal => terrarium.put_lid_on(now)
@@ -127,7 +127,13 @@ test "whatever its keeper does, a terrarium counts as a stopwatch would, and can
       :stay_away(minutes) => {
         now += 1m * minutes
         _ = terrarium.catch_up(now)
-        spare_minutes = max(0, spare_minutes + minutes)
+        spare_minutes += minutes
+        if spare_minutes < 0 {
+          minutes_put_back -= replace(edit spare_minutes, 0)
+        } else if spare_minutes >= minutes_put_back {
+          spare_minutes -= replace(edit minutes_put_back, 0)
+        }
+
         hours += spare_minutes / 60
         spare_minutes %= 60
       }
@@ -138,6 +144,7 @@ test "whatever its keeper does, a terrarium counts as a stopwatch would, and can
     if not is_sealed {
       hours = 0
       spare_minutes = 0
+      minutes_put_back = 0
     }
 
     expect terrarium.jar.is_sealed() == is_sealed and terrarium.jar.sealed_days() == hours / 24
