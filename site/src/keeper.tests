@@ -1,5 +1,5 @@
 import json
-import test_tabs { becomes_true, css, role, wait }
+import test_tabs { BrowserTab, becomes_true, css, role, wait }
 import ./helpers { amounts, days_shown, first_visit, return_to, saved_jar, woodland_after }
 import ./rules/world { World, room_air }
 
@@ -84,6 +84,22 @@ test "the jar lives on between visits, and a reload doesn't count that twice" {
   expect tab.is_visible("Welcome back. The jar lived 3 days while you were away.")
   tab.reload()
   expect days_shown(tab) == "5"
+}
+
+// The clock jumps while a device sleeps, and no timer fires. An older save looks just the same.
+fn waking_after(absence: Duration) -> BrowserTab {
+  tab = return_to(woodland_after(2))
+  tab.click("Real time")
+  tab.store(:local, "terrarium", json.encode(woodland_after(2, absence: absence)))
+  tab
+}
+
+test "shade that's drawn just as the device wakes doesn't darken the days that it slept" {
+  tab = waking_after(24h * 40)
+  tab.click("Linen")
+  wait(3s)
+  expect days_shown(tab) == "42"
+  expect tab.texts(css(".record")) == ["Best with all four kinds alive: 42 days"]
 }
 
 test "a year away is lived through, and its losses are told" {
