@@ -18,6 +18,11 @@ claim never uses Terrarium.start_over except [keeper.start_over]
 
 claim never uses Storage.set except [keeper.look_after, keeper.lift_lid, keeper.set_pace]
 
+// What a person does takes effect now, and never reaches back into time that they were away.
+claim before Terrarium.turn(_, _) { keeper.catch_up() called }
+claim before Terrarium.shade(_, _) { keeper.catch_up() called }
+claim before Terrarium.lift_lid(_, _) { keeper.catch_up() called }
+
 view Page() {
   <main class="page">
     <Stage/>
