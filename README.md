@@ -54,6 +54,8 @@ These are **proved**, for every call that returns. That none panics is only test
   hour of an absence, up to a year. Spare minutes are carried over, and a clock that's put back
   and then right again counts no hour twice. That time goes on while the clock is behind, and that
   the page passes in the right time and hurries at the right pace, are only tested.
+- **Turning, shading and lifting the lid never reach back into an absence.** The page catches up
+  with the clock before each. That catching up finds the absence is only tested.
 - **The record never falls, and never rises past the count.** It keeps up with the count while all
   four kinds are alive. A sealed jar that has lost a kind never has all four again, and no later
   absence or hurried stretch raises the record. That it stops on the very day of the loss, within

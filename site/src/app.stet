@@ -16,7 +16,7 @@ claim before keeper.start_over(_) { dialog.confirm returned true }
 claim never uses Terrarium.lift_lid except [keeper.lift_lid]
 claim never uses Terrarium.start_over except [keeper.start_over]
 
-claim never uses Storage.set except [keeper.look_after, keeper.lift_lid, keeper.set_pace]
+claim never uses Storage.set except [keeper.save, keeper.lift_lid, keeper.set_pace]
 
 // What a person does takes effect now, and never reaches back into time that they were away.
 claim before Terrarium.turn(_, _) { keeper.catch_up() called }

@@ -45,8 +45,14 @@ pub live has_saving_failed = @saved.has_failed
 
 fn new_seed() -> u32 { u32(Random.below(1 << 32)) }
 
+// The device may have only just woken, so the jar first lives through any time that it has missed.
+fn look_after<E>(deed: pure fn(edit Terrarium) fails E) fails E {
+  catch_up()
+  save(deed)
+}
+
 // Every change but lifting the lid goes through here, as app.stet claims.
-fn look_after<R: Owned, E>(deed: pure fn(edit Terrarium) -> R fails E) -> R fails E {
+fn save<R: Owned, E>(deed: pure fn(edit Terrarium) -> R fails E) -> R fails E {
   @saved.change(it => without_opening(edit it, deed))
 }
 
@@ -118,6 +124,7 @@ action ask_to_lift_lid() {
 }
 
 pub fn lift_lid(days_agreed: Int) {
+  catch_up()
   @saved.change(it => it.lift_lid(days_agreed)) catch refusal { toasts.show(refusal.reason) }
 }
 
@@ -139,7 +146,7 @@ task hurry_time {
 
 fn pass_hours(hours: Int) {
   before = @census
-  look_after(it => it.pass_hours(hours))
+  save(it => it.pass_hours(hours))
   announce_losses(before)
 }
 
@@ -162,7 +169,7 @@ fn catch_up() {
   now = Clock.now()
   if not @jar.is_sealed() or @saved.value.is_caught_up(now) { return }
   before = @census
-  welcome_back(look_after(it => it.catch_up(now)))
+  welcome_back(save(it => it.catch_up(now)))
   announce_losses(before)
 }
 

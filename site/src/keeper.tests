@@ -102,6 +102,13 @@ test "shade that's drawn just as the device wakes doesn't darken the days that i
   expect tab.texts(css(".record")) == ["Best with all four kinds alive: 42 days"]
 }
 
+test "a lid that's lifted just as the device wakes doesn't lose the days that it slept" {
+  tab = waking_after(24h * 5)
+  tab.click("Lift the lid")
+  tab.click("Lift it")
+  expect days_shown(tab) == "7"
+}
+
 test "a year away is lived through, and its losses are told" {
   tab = return_to(woodland_after(0, sill: :north, shade: :linen, absence: 24h * 365))
   expect days_shown(tab) == "365"
