@@ -84,6 +84,17 @@ test "the record stops on the day that a kind dies out" {
   expect story(terrarium).count(line => line == "It's too dark.") == 1
 }
 
+test "the diary has a loss even if the lid comes off before the day is out" {
+  var terrarium = Terrarium(:woodland, 1, Clock.now())
+  terrarium.move_to(:north)
+  terrarium.shade(:linen)
+  terrarium.put_lid_on(Clock.now())
+  while terrarium.jar.world.population(:snail) > 0 { terrarium.pass_hours(1) }
+  terrarium.lift_lid(21)
+  expect story(terrarium).reversed()[..2]
+    == ["The lid came off after 21 sealed days.", "The last snail died."]
+}
+
 type Hours = Int where 0 <= it <= 30
 type Minutes = Int where -200 <= it <= 2000
 
