@@ -95,6 +95,23 @@ test "the diary has a loss even if the lid comes off before the day is out" {
     == ["The lid came off after 21 sealed days.", "The last snail died."]
 }
 
+test "however often the lid comes off, the diary tells of each season and loss once" {
+  // Summer comes at hour 1,248, and the springtails die of thirst at hour 1,260.
+  var dry = Terrarium(:empty, 1, Clock.now())
+  for change in [Change.add(:soil, none), :add(:springtails, none)] { dry.tend(change) }
+  var terrarium = json.decode<Terrarium>(json.encode(dry).replace(`"hour":10`, `"hour":1200`))
+
+  stretch = each(4..=72)
+  while terrarium.jar.hour < 1280 {
+    terrarium.put_lid_on(Clock.now())
+    terrarium.pass_hours(stretch)
+    terrarium.lift_lid(stretch / 24)
+  }
+
+  news = terrarium.diary.entries.filter(entry => entry.event is :season(_) | :died_out(_))
+  expect news.map(entry => entry.event.in_words()) == ["Summer came.", "The last springtail died."]
+}
+
 type Hours = Int where 0 <= it <= 30
 type Minutes = Int where -200 <= it <= 2000
 
