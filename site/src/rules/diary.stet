@@ -2,7 +2,7 @@
 import ./census { Census, Kind }
 import ./jar { Jar }
 import ./troubles { Trouble, troubles_of }
-import ./weather { Season, season_on }
+import ./weather { Season, hours_a_day, season_on }
 
 // Older counts and entries are forgotten, so that the save stays small.
 pub const days_counted = 180
@@ -38,16 +38,35 @@ pub fn Diary.count(edit self, census: Census) {
 // This is called at the end of each sealed day.
 pub fn Diary.write_up(edit self, jar: Jar) {
   (day, today) = (jar.day(), Census(jar.world))
-  yesterday = @counts.last() else today
   days = jar.sealed_days()
 
-  if season_on(day) != season_on(day - 1) { @note(day, :season(season_on(day))) }
+  @note_season(day - 1, day)
   if days is 7 | 30 | 100 or days % 365 == 0 { @note(day, :milestone(days)) }
   for trouble in troubles_of(jar) { @note_if_news(day, :trouble(trouble)) }
-  if today.count(:snails) > yesterday.count(:snails) { @note_if_news(day, :snail_hatched) }
-  for kind in today.lost_since(yesterday) { @note(day, :died_out(kind)) }
+  @note_life(day, today)
 
   @count(today)
+}
+
+// An opening cuts a day short, so this first notes what has happened since the last write-up.
+pub fn Diary.note_opening(edit self, jar: Jar) {
+  seal = jar.seal else return
+  day = jar.day()
+  last_written_up = (Int(jar.hour) - Int(seal.hours) % hours_a_day) / hours_a_day
+
+  @note_season(last_written_up, day)
+  @note_life(day, Census(jar.world))
+  @note(day, :opened(jar.sealed_days()))
+}
+
+fn Diary.note_season(edit self, earlier_day: Int, day: Int) {
+  if season_on(day) != season_on(earlier_day) { @note(day, :season(season_on(day))) }
+}
+
+fn Diary.note_life(edit self, day: Int, today: Census) {
+  earlier = @counts.last() else today
+  if today.count(:snails) > earlier.count(:snails) { @note_if_news(day, :snail_hatched) }
+  for kind in today.lost_since(earlier) { @note(day, :died_out(kind)) }
 }
 
 fn Diary.note_if_news(edit self, day: Int, event: Event) {

@@ -73,7 +73,7 @@ pub fn Terrarium.lift_lid(edit self, days_agreed: Int) {
   claim if fails { identical(self, old self) } else { is_only_aired(old @jar, @jar) }
 
   if @jar.sealed_days() > days_agreed { fail Refusal.count_went_up }
-  if @jar.is_sealed() { @diary.note(@jar.day(), :opened(@jar.sealed_days())) }
+  @diary.note_opening(@jar)
   @jar.lift_lid()
 }
 
