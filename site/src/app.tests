@@ -18,6 +18,14 @@ test "every screen fits a small phone" {
   }
 }
 
+test "the sill that the keyboard has reached isn't hidden behind the footer" {
+  tab = first_visit()
+  tab.resize(1280, 600)
+  tab.press_in("Add snail", "tab")
+  expect tab.is_focused("North")
+  expect not tab.bounding_box("North").overlaps(tab.bounding_box(css("footer")))
+}
+
 test "clicking about at random breaks nothing" {
   set_time_limit(180s)
   first_visit().run_random_steps(40)
