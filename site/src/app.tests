@@ -26,6 +26,27 @@ test "the sill that the keyboard has reached isn't hidden behind the footer" {
   expect not tab.bounding_box("North").overlaps(tab.bounding_box(css("footer")))
 }
 
+test "at any size, each control in the notebook shows when the keyboard reaches it" {
+  set_time_limit(120s)
+  tab = first_visit()
+  (width, height) = each((1366, 650), (667, 375), (390, 700), (320, 568))
+  tab.resize(width, height)
+
+  // The advice makes the footer taller.
+  for _ in 0..6 { tab.click("Add water") }
+  covers = css("footer, .stage")
+  for (start, key, end) in [
+    ("Woodland", "tab", "Turn right"), ("Turn right", "shift+tab", "Woodland"),
+  ] {
+    tab.focus(start)
+    while not tab.is_focused(end) {
+      tab.press(key)
+      control = tab.bounding_box(css(":focus"))
+      expect not tab.bounding_boxes(covers).any(cover => cover.overlaps(control))
+    }
+  }
+}
+
 test "clicking about at random breaks nothing" {
   set_time_limit(180s)
   first_visit().run_random_steps(40)
