@@ -65,6 +65,9 @@
   background: var(--paper);
 }
 
+/* A control that gets the focus is scrolled clear of the footer, which long advice makes taller. */
+.notebook > :not(footer) * { scroll-margin-bottom: 7rem }
+
 .controls { display: grid; gap: 0.35rem }
 
 h1 { font-size: 1.9rem }

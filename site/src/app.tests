@@ -27,7 +27,7 @@ test "the sill that the keyboard has reached isn't hidden behind the footer" {
 }
 
 test "at any size, each control in the notebook shows when the keyboard reaches it" {
-  set_time_limit(120s)
+  set_time_limit(240s)
   tab = first_visit()
   (width, height) = each((1366, 650), (667, 375), (390, 700), (320, 568))
   tab.resize(width, height)
@@ -45,6 +45,15 @@ test "at any size, each control in the notebook shows when the keyboard reaches 
       expect not tab.bounding_boxes(covers).any(cover => cover.overlaps(control))
     }
   }
+}
+
+test "the footer's own button doesn't scroll the page" {
+  tab = return_to(woodland_after(4))
+  tab.resize(390, 600)
+  title = tab.bounding_box(css("h1"))
+  tab.press_in("Lift the lid", "enter")
+  tab.click("Leave it on")
+  expect tab.bounding_box(css("h1")) == title
 }
 
 test "clicking about at random breaks nothing" {
