@@ -38,6 +38,15 @@ test "dragging turns the jar, and isn't also a tap" {
   expect tab.count(css("aside")) == 0 and days_shown(tab) == "3"
 }
 
+test "dragging from the ground up to the lid doesn't put it on" {
+  tab = to_scale(first_visit())
+  tab.point_at(picture, 400.0, 547.0)
+  tab.pointer_down()
+  tab.point_at(picture, 400.0, 100.0)
+  tab.pointer_up()
+  expect tab.is_visible("Put the lid on")
+}
+
 test "a touch that's interrupted does nothing more" {
   tab = to_scale(return_to(woodland_after(3)))
   tab.finger_down(picture, 400.0, 547.0)
