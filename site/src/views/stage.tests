@@ -47,6 +47,22 @@ test "dragging from the ground up to the lid doesn't put it on" {
   expect tab.is_visible("Put the lid on")
 }
 
+test "whichever way a press wanders, it's a tap only if it stays close" {
+  set_time_limit(120s)
+  tab = to_scale(first_visit())
+  for (x, y) in [(1.0, 0.0), (0.0, 1.0), (-1.0, 0.0), (0.0, -1.0), (0.7, 0.7)] {
+    for (distance, cards) in [(15.0, 0), (9.0, 1)] {
+      tab.point_at(picture, 400.0, 547.0)
+      tab.pointer_down()
+      tab.point_at(picture, 400.0 + x * distance, 547.0 + y * distance)
+      tab.pointer_up()
+      expect tab.count(css("aside")) == cards
+    }
+
+    tab.click("Close")
+  }
+}
+
 test "a touch that's interrupted does nothing more" {
   tab = to_scale(return_to(woodland_after(3)))
   tab.finger_down(picture, 400.0, 547.0)
