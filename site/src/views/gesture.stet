@@ -1,5 +1,5 @@
 // Tells a tap on the picture from a drag that turns the jar.
-import ../paint/space { jar_radius }
+import ../paint/space { Point, jar_radius }
 import ../rules/layout { degrees_per_pane, radians }
 
 // The near glass keeps up with the pointer.
@@ -10,16 +10,16 @@ const tap_slack = 12.0
 
 pub type Gesture {
   pub readonly pointer: Int,
-  start: F64,
+  start: Point,
   turned: Int = 0,
   pub readonly is_tap: Bool = true,
 }
 
-pub fn Gesture.new(pointer: Int, x: F64) -> Gesture { Gesture { pointer, start: x } }
+pub fn Gesture.new(pointer: Int, start: Point) -> Gesture { Gesture { pointer, start } }
 
 // Returns how many more panes the jar should turn clockwise.
-pub fn Gesture.move_to(edit self, x: F64) -> Int {
-  if (x - @start).abs() > tap_slack { @is_tap = false }
-  panes = ((@start - x) / pane_width).round().to_int_clamped(-999, 999)
+pub fn Gesture.move_to(edit self, point: Point) -> Int {
+  if (point - @start).length() > tap_slack { @is_tap = false }
+  panes = ((@start.x - point.x) / pane_width).round().to_int_clamped(-999, 999)
   panes - replace(edit @turned, panes)
 }

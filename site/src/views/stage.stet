@@ -60,13 +60,13 @@ fn point_of(event: PointerEvent) -> Point {
 }
 
 fn press(event: PointerEvent) {
-  if event.button == 0 { @gesture = Gesture(event.id, point_of(event).x) }
+  if event.button == 0 { @gesture = Gesture(event.id, point_of(event)) }
 }
 
 fn drag(event: PointerEvent) {
   var held = @gesture else return
   if held.pointer != event.id { return }
-  panes = held.move_to(point_of(event).x)
+  panes = held.move_to(point_of(event))
   @gesture = held
   if panes != 0 { keeper.turn(panes) }
 }
