@@ -56,12 +56,14 @@ fn save<R: Owned, E>(deed: pure fn(edit Terrarium) -> R fails E) -> R fails E {
   @saved.change(it => without_opening(edit it, deed))
 }
 
-// This is proved for each deed that's passed, so none can swap in another terrarium.
+// These are proved for each deed that's passed, so none can lose a seal or the record by swapping
+// in another terrarium.
 fn without_opening<R: Owned, E>(
   edit terrarium: Terrarium,
   deed: pure fn(edit Terrarium) -> R fails E,
 ) -> R fails E {
   claim keeps_the_lid_on(old terrarium.jar, terrarium.jar)
+  claim terrarium.record >= old terrarium.record
 
   deed(edit terrarium)
 }
