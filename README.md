@@ -31,17 +31,29 @@ and some care, it can keep them all for years.
   counts only days on which all four kinds are alive, and outlasts an opening or a new jar.
 - **Do hurried days count?** Yes, as real ones do.
 
+These are for the owner to decide:
+
+- **Should each animal have its own dice?** They share the hour's, so taking away one far-off
+  springtail changed another's step in half of 1,000 trials. Its odds and its choice of ground stay
+  the same. Separate dice would change how every jar turns out.
+- **Should the page ask before it lives through a very long absence?** It doesn't. A clock that's
+  wrongly ahead looks just like one, and can cost the jar up to a year with nobody to tend it.
+- **Should the record outlast a damaged save?** It's lost with the jar. The old text is kept in the
+  browser's storage as `terrarium.unread`, but the page offers no way to get it back.
+- **Should Real time in one tab stop a time lapse in another?** It doesn't, if both are visible.
+
 ## The rules that it keeps
 
-These are **proved**, for every call that returns. That none panics is only tested.
+These are **proved**, for every call that returns. That none panics is only tested. What they say
+about the page relies on Stet's experimental model of pages.
 
 - **While the lid is on, the whole units of water and of carbon never change.** Nor do the layers,
   the sill, or the oxygen, counting what's in carbon dioxide. That covers hurried hours, absences
-  and every other change that the page saves. The ledgers' rows add up to the
-  totals. That each row has the right stock is only tested.
-- **Only Lift the lid opens a sealed jar, and only an open jar can be replaced.** Each needs a yes,
-  and the lid stays on if the count has passed the one that was agreed to. This relies on Stet's
-  experimental model of pages. What the question says, including that count, is only tested.
+  and every other change that the page saves. The ledgers' rows add up to the totals. That each
+  row has the right stock is only tested.
+- **Only Lift the lid opens a sealed jar, and New jar can't replace one.** Each acts only after a
+  yes, and the lid stays on if the count has gone past the one that was agreed to. What the question
+  says, including that count, is only tested.
 - **Lifting the lid resets the count, lets in the room's air, and changes nothing else in the jar.**
   Turning and shading change only the turn and the shade.
 - **Any addition or removal is an opening.** It's refused until the lid has been lifted, and leaves
@@ -54,8 +66,8 @@ These are **proved**, for every call that returns. That none panics is only test
   hour of an absence, up to a year. Spare minutes are carried over, and a clock that's put back
   and then right again counts no hour twice. That time goes on while the clock is behind, and that
   the page passes in the right time and hurries at the right pace, are only tested.
-- **Turning, shading and lifting the lid never reach back into an absence.** The page catches up
-  with the clock before each. That catching up finds the absence is only tested.
+- **The page catches up with the clock before it turns, shades or opens the jar.** That this keeps
+  a change from reaching back into an absence is only tested.
 - **The record never falls, and never rises past the count.** It keeps up with the count while all
   four kinds are alive. A sealed jar that has lost a kind never has all four again, and no later
   absence or hurried stretch raises the record. That it stops on the very day of the loss, within
@@ -69,7 +81,7 @@ These are **proved**, for every call that returns. That none panics is only test
     The whole jar shares the hour's dice, so events elsewhere can change which roll it gets. That
     the rolls are fair is only tested, and so is which patches touch.
   - A whole hour moves it one step at most, and a newborn appears within a step of where one of its
-    kind was.
+    kind was. That the hour keeps the step which it picked is only tested.
   - One that's dying of thirst never steps from dry ground to drier, and one that's starving but
     not thirsty never leaves food for none. If what it lacks is a step away, its step finds some.
 - **The jar never holds more than 120 springtails or 14 snails.**
@@ -93,8 +105,11 @@ These are **only tested**:
 Other things that you might notice:
 
 - An absence of more than a year counts as a year. A hidden tab keeps real time.
+- If the clock is put back for good, the next absence that's longer than the change counts for that
+  much less. If it's put back and then only partly corrected, that jump counts as an absence.
 - Every tab shows the same jar, and each one that's visible hurries it along at its own pace.
-- If two tabs save within a few milliseconds, the browser may lose one's change. No proof covers that.
+- If two tabs save within a few milliseconds, the browser may lose one's change, and a browser
+  that's killed may lose its last minute of saves. No proof covers those.
 - The jar has room for four scoops each of gravel and soil.
 - Living things hold carbon but no water. A lone animal can breed.
 
