@@ -19,6 +19,8 @@ It's a web page written in Stet, and Stet's pages are experimental. It has been 
 3. **Look after it from outside.** Drag the jar to turn its dry side under the drips, and shade it
    in a heatwave. The arrow keys turn it too, and go from patch to patch.
 4. **Lift the lid if you must.** Fresh air gets in and you can replant, but the count goes back to zero.
+5. **Read the logbook, and try again.** It says what each run lost, and why. Plant a run again, and
+   change one thing.
 
 Left alone, the woodland usually loses one of its four kinds within a year. With a brighter sill
 and some care, it can keep them all for years.
@@ -31,16 +33,42 @@ and some care, it can keep them all for years.
   counts only days on which all four kinds are alive, and outlasts an opening or a new jar.
 - **Do hurried days count?** Yes, as real ones do.
 
-These are for the owner to decide:
+The owner has settled these:
 
-- **Should each animal have its own dice?** They share the hour's, so taking away one far-off
-  springtail changed another's step in half of 1,000 trials. Its odds and its choice of ground stay
-  the same. Separate dice would change how every jar turns out.
-- **Should the page ask before it lives through a very long absence?** It doesn't. A clock that's
-  wrongly ahead looks just like one, and can cost the jar up to a year with nobody to tend it.
-- **Should the record outlast a damaged save?** It's lost with the jar. The old text is kept in the
+- **Animals share the hour's dice.** So taking away one far-off springtail can change another's
+  step, though not its odds or its choice of ground.
+- **The page doesn't ask before it lives through a very long absence.** A clock that's wrongly ahead
+  looks just like one, and can cost the jar up to a year with nobody to tend it.
+- **A damaged save loses the record and the logbook with the jar.** The old text is kept in the
   browser's storage as `terrarium.unread`, but the page offers no way to get it back.
-- **Should Real time in one tab stop a time lapse in another?** It doesn't, if both are visible.
+- **Real time in one tab doesn't stop a time lapse in another,** if both are visible.
+- **A sealed jar can't be tended.** The lid has to be lifted first.
+
+## Causes, the logbook and advice
+
+- **An animal dies of one cause,** the first that could kill it in that hour: hunger, thirst, heat,
+  stale air or old age.
+- **The last moss or fern dies of all that held on its patch in that hour:** darkness (the day's
+  "too dark" trouble), dry soil, flooding, scorching, mold and snails. If none did, it wasted away.
+  The patch is judged as the plant dies, so any snail that's on it then counts, and one that comes
+  later doesn't.
+- **The notice and the diary give a loss's cause.** An absence and its losses share one notice.
+- **A run lasts from the lid going on until it's lifted.** The logbook shows how each began, how long
+  it and all four kinds lasted, each kind lost, and the animals' births and deaths. A loss is dated
+  by its sealed day, where hours 1 to 24 are day 1. The diary goes by the jar's own calendar, so its
+  date can differ. What to try next time answers a loss's first cause.
+- **The logbook keeps the eight latest finished runs, and the best:** the one with most days of all
+  four kinds, or the earliest on a tie. A run that's lifted before 24 hours is dropped, and the next
+  takes its number.
+- **Plant it again brings back a finished run's jar as it stood when its lid went on,** down to the
+  weather to come, but with the lid off. Like New jar, it needs a yes, can't replace a sealed jar,
+  starts a fresh diary, and keeps the record and the logbook.
+- **A run that was already sealed in an older save is logged from then on.** Its start is unknown,
+  so it can't be planted again. If it already lacked a kind, the days that all four lasted are
+  unknown too, and count as none toward the best.
+- **While a kind is missing, the verdict names it and says that the jar can't raise the record,**
+  and then gives the most urgent trouble. Stale air with no shade left to remove comes before any
+  other, and the advice says that it takes an opening.
 
 ## The rules that it keeps
 
