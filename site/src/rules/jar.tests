@@ -1,3 +1,5 @@
+import codec
+import sha256
 import ./recipes { Recipe }
 import ./tending { Item, Refusal }
 
@@ -71,4 +73,27 @@ test "any jar that can be planted runs for two days" (
   jar.put_lid_on()
   for _ in 0..48 { jar.pass_hour() }
   expect (jar.world.water(), jar.world.carbon()) == totals
+}
+
+// A fingerprint of everything in a jar after 200 days, with a turn now and then.
+fn life_of(recipe: Recipe, sill: Sill, shade: Shade, seed: u32) -> Text {
+  var jar = Jar(recipe.world(), seed)
+  jar.move_to(sill)
+  jar.shade(shade)
+  jar.put_lid_on()
+  for hour in 0..200 * 24 {
+    if hour % 500 == 499 { jar.turn(7) }
+    jar.pass_hour()
+  }
+
+  codec.hex(sha256.sha256(json.encode(jar).bytes))[..16]
+}
+
+// These were taken before there was a logbook. They change only if jars are meant to live
+// otherwise.
+test life_of {
+  :woodland, :east, :bare, 1   => "bd4afbc44f8c799d"
+  :woodland, :north, :linen, 2 => "f9cd8498a6fd6158"
+  :woodland, :south, :bare, 3  => "1cb42fedb5e454f5"
+  :bog, :west, :lace, 4        => "347849463aa70c26"
 }
