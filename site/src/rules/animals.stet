@@ -1,5 +1,6 @@
 // Animals eat, breathe, breed and die. Springtails clear up mold and fallen leaves. Snails eat
 // fallen leaves too, and turn to living plants when those run short.
+import ./causes { Peril }
 import ./dice { Dice, certain }
 import ./species { Species }
 import ./units { Units, transfer }
@@ -16,6 +17,21 @@ const digested = certain / 2
 // On damp ground, an animal makes up for this many dry hours in one.
 const drinking_speed = 3
 
+pub data Death { species: Species, peril: Peril }
+
+// Who was born in an hour, and who died.
+pub data Turnover { births: List<Species> = [], deaths: List<Death> = [] }
+
+// Whether the births and deaths explain the whole change in each species' numbers.
+pub spec fn accounts_for(turnover: Turnover, before: World, after: World) -> Bool {
+  every species: Species {
+    after.population(species)
+      == before.population(species)
+        + turnover.births.count(born => born == species)
+        - turnover.deaths.count(death => death.species == species)
+  }
+}
+
 // Whether each animal is where it was, or if it's newborn, where one of its kind was.
 spec fn nobody_moved(before: World, after: World) -> Bool {
   every animal in after.animals {
@@ -31,13 +47,15 @@ spec fn no_plant_grew(before: World, after: World) -> Bool {
   }
 }
 
-pub fn live_animals(edit world: World, warmth: Int, edit dice: Dice) {
+pub fn live_animals(edit world: World, warmth: Int, edit dice: Dice) -> ignorable Turnover {
   claim same_matter(old world, world)
+  claim accounts_for(result, old world, world)
   claim nobody_moved(old world, world)
   claim no_plant_grew(old world, world)
   claim if has_distinct_ids(old world) { has_distinct_ids(world) }
   claim if is_uncrowded(old world) { is_uncrowded(world) }
 
+  var births = List<Species>()
   for i in 0..world.animals.size {
     invariant nobody_moved(old world, world) and world.next_id >= old world.next_id
 
@@ -50,10 +68,10 @@ pub fn live_animals(edit world: World, warmth: Int, edit dice: Dice) {
       moisture,
       edit dice,
     )
-    breed(edit world, i, edit dice)
+    if breed(edit world, i, edit dice) { births.push(world.animals[i].species) }
   }
 
-  bury_the_dead(edit world, warmth, edit dice)
+  Turnover { births, deaths: bury_the_dead(edit world, warmth, edit dice) }
 }
 
 fn live_an_hour(
@@ -105,40 +123,58 @@ fn nibble(edit animal: Animal, edit food: Units, edit humus: Units, edit dice: D
   transfer(edit food, edit humus, meal - kept)
 }
 
-// A newborn's body comes out of its parent's.
-fn breed(edit world: World, parent: Size, edit dice: Dice) {
+// Returns whether one was born. A newborn's body comes out of its parent's.
+fn breed(edit world: World, parent: Size, edit dice: Dice) -> Bool {
   claim same_matter(old world, world)
   claim if has_distinct_ids(old world) { has_distinct_ids(world) }
   claim if is_uncrowded(old world) { is_uncrowded(world) }
 
   Animal { species, spot, body, thirst, .. } = world.animals[parent]
   habits = species.habits
-  if body < habits.grown or thirst > 0 or not dice.happens(habits.breeding_odds) { return }
-  if world.population(species) >= habits.most { return }
+  if body < habits.grown or thirst > 0 or not dice.happens(habits.breeding_odds) { return false }
+  if world.population(species) >= habits.most { return false }
   world.animals[parent].body -= habits.newborn
   world.welcome(species, spot, habits.newborn)
+  true
 }
 
 // A body joins the fallen leaves.
-fn bury_the_dead(edit world: World, warmth: Int, edit dice: Dice) {
+fn bury_the_dead(edit world: World, warmth: Int, edit dice: Dice) -> List<Death> {
   claim same_matter(old world, world)
   claim if has_distinct_ids(old world) { has_distinct_ids(world) }
   claim if is_uncrowded(old world) { is_uncrowded(world) }
 
+  var deaths = List<Death>()
   for i in reverse 0..world.animals.size {
     invariant same_matter(old world, world)
 
-    if dice.happens(dying_odds(world.animals[i], world.air, warmth)) {
+    // An animal that's in no peril takes its roll too, since that moves the dice on for the rest.
+    threat = peril_of(world.animals[i], world.air, warmth)
+    if dice.happens(dying_odds(world.animals[i].species, threat)) and threat is some(peril) {
       dead = world.animals.remove(i)
       world.patches[dead.spot].litter += dead.body
+      deaths.push(Death { species: dead.species, peril })
     }
   }
+
+  deaths
 }
 
-fn dying_odds(animal: Animal, air: Air, warmth: Int) -> Int {
+fn peril_of(animal: Animal, air: Air, warmth: Int) -> Peril? {
   habits = animal.species.habits
-  if animal.body <= habits.starved or animal.thirst >= habits.deadly_thirst { return certain }
-  if warmth > deadly_heat { return certain / 40 }
-  if air.oxygen < habits.least_oxygen { return certain / 100 }
-  if animal.age > habits.lifespan { 4 * certain / habits.lifespan } else { 0 }
+  if animal.body <= habits.starved { return :hunger }
+  if animal.thirst >= habits.deadly_thirst { return :thirst }
+  if warmth > deadly_heat { return :heat }
+  if air.oxygen < habits.least_oxygen { return :stale_air }
+  if animal.age > habits.lifespan { :old_age } else { none }
+}
+
+fn dying_odds(species: Species, threat: Peril?) -> Int {
+  peril = threat else return 0
+  match peril {
+    :hunger | :thirst => certain
+    :heat => certain / 40
+    :stale_air => certain / 100
+    :old_age => 4 * certain / species.habits.lifespan
+  }
 }

@@ -46,3 +46,51 @@ test "an animal dies without water, food or air, or in great heat" (species: Spe
 test "a dead snail's carbon is left where it fell" {
   expect after_days(home_of(:snail, Patch {}), 9).patches[0].litter > 150
 }
+
+fn first_death(take world: World, warmth: Int) -> Death? {
+  var dice = Dice(1, 0)
+  for _ in 0..20_000 {
+    var trial = copy world
+    if live_animals(edit trial, warmth, edit dice).deaths.first() is some(death) { return death }
+  }
+
+  none
+}
+
+test "an animal dies of the first peril that could kill it" (species: Species) {
+  // Each case has one peril fewer than the last, and all that come after it.
+  (spared, expected) = each(
+    (0, some(Peril.hunger)),
+    (1, some(Peril.thirst)),
+    (2, some(Peril.heat)),
+    (3, some(Peril.stale_air)),
+    (4, some(Peril.old_age)),
+    (5, none),
+  )
+  var world = home_of(species, Patch {})
+  habits = species.habits
+  if spared < 1 { world.animals[0].body = habits.starved }
+  if spared < 2 { world.animals[0].thirst = habits.deadly_thirst - 1 }
+  if spared < 4 { world.air.oxygen = habits.least_oxygen - 1 }
+  if spared < 5 { world.animals[0].age = habits.lifespan }
+  expect first_death(world, if spared < 3 { 391 } else { 390 })
+    == expected.map(peril => Death { species, peril })
+}
+
+test "each birth and death is reported in its hour" {
+  var world = home_of(:springtail, Patch { water: 700, litter: 90_000 }), dice = Dice(1, 0)
+  world.welcome(:snail, 0, 260)
+  var births = 0, deaths = 0
+  for _ in 0..90 * 24 {
+    before = copy world
+    turnover = live_animals(edit world, 200, edit dice)
+    born = world.animals.filter(animal => animal.id >= before.next_id)
+    gone = before.animals.filter(animal => not world.animals.any(it => it.id == animal.id))
+    expect turnover.births == born.map(animal => animal.species)
+    expect turnover.deaths.map(death => death.species) == gone.reversed().map(it => it.species)
+    births += born.size
+    deaths += gone.size
+  }
+
+  expect births > 100 and deaths > 5
+}

@@ -1,0 +1,10 @@
+// What living things die of, and what their keeper could try next time.
+
+// An animal dies of the first of these that could kill it.
+pub table Peril | words: Str | remedy: Str {
+  hunger        | "hunger"    | "Grow more plants to feed them, or start with fewer animals."
+  thirst        | "thirst"    | "Add more water, and turn the dry side under the drips."
+  heat          | "heat"      | "Shade the jar on hot days, or choose a cooler sill."
+  stale_air     | "stale air" | "Give the plants more light, or use less soil, which takes oxygen."
+  old_age       | "old age"   | "Keep them damp and well fed, so that they breed in time."
+}
