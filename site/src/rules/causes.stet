@@ -8,3 +8,13 @@ pub table Peril | words: Str | remedy: Str {
   stale_air     | "stale air" | "Give the plants more light, or use less soil, which takes oxygen."
   old_age       | "old age"   | "Keep them damp and well fed, so that they breed in time."
 }
+
+// A plant dies of all of these that hold on its patch.
+pub table Hardship | words: Str | remedy: Str {
+  darkness | "darkness" | "Use less shade, or choose a brighter sill."
+  dry_soil | "dry soil" | "Add more water, and turn the dry side under the drips."
+  flooding | "flooding" | "Use less water, or more gravel for it to drain into."
+  scorching | "scorching" | "Shade the jar on hot days, or choose a cooler sill."
+  mold | "mold" | "Keep more springtails to eat the mold, or use less water."
+  snails | "snails" | "Start with fewer snails, or more plants."
+}

@@ -1,11 +1,13 @@
 // The jar and its lid. Only this file can change what's in a jar, so the lid's rules are kept here.
 import json { Json }
+import ./animals { accounts_for }
 import ./climate { Climate, Setting, Shade, Sill }
 import ./dice { Dice }
 import ./layout { pane_count }
-import ./nature
+import ./nature { News }
 import ./promises { is_made, is_possible }
 import ./tending { Change }
+import ./troubles { Trouble }
 import ./weather { hours_a_day }
 import ./world { World, has_all_four_kinds, has_distinct_ids, is_uncrowded, room_air, same_matter }
 
@@ -114,8 +116,9 @@ pub fn Jar.tend(edit self, change: Change) {
 }
 
 // Time stands still while the lid is off, so there's no hurry over planting.
-pub fn Jar.pass_hour(edit self) {
+pub fn Jar.pass_hour(edit self) -> ignorable News {
   claim same_matter(old @world, @world)
+  claim accounts_for(result.turnover, old @world, @world)
   claim nature.moved_a_step_at_most(old @world, @world)
   claim if has_all_four_kinds(@world) { has_all_four_kinds(old @world) }
   claim nature.pass_hour.calls.size == if old @is_sealed() { 1 } else { 0 }
@@ -125,12 +128,17 @@ pub fn Jar.pass_hour(edit self) {
     none => identical(self, old self)
   }
 
-  seal = @seal else return
+  seal = @seal else return News {}
   var dice = Dice(@seed, @hour)
   climate = @climate()
-  nature.pass_hour(edit @world, climate, edit dice)
+  var news = nature.pass_hour(edit @world, climate, edit dice)
+  for edit withering in news.witherings {
+    if Trouble.gloomy.afflicts(self) { withering.hardships.insert(0, :darkness) }
+  }
+
   @hour += 1
   @seal = Seal { ..seal, hours: seal.hours + 1 }
+  news
 }
 
 pub fn Jar.turn(edit self, panes: Int) {

@@ -1,7 +1,10 @@
 import codec
 import sha256
+import ./causes { Hardship }
+import ./helpers { ground_of }
 import ./recipes { Recipe }
 import ./tending { Item, Refusal }
+import ./world { Patch }
 
 fn sealed_for(hours: Int, recipe: Recipe = :woodland) -> Jar {
   var jar = Jar(recipe.world(), 1)
@@ -96,4 +99,29 @@ test life_of {
   :woodland, :north, :linen, 2 => "f9cd8498a6fd6158"
   :woodland, :south, :bare, 3  => "1cb42fedb5e454f5"
   :bog, :west, :lace, 4        => "347849463aa70c26"
+}
+
+test "darkness goes by the day on which a plant dies, to its last hour, and is named first" {
+  var world = ground_of(Patch {})
+  world.patches[0].moss = 10
+  setting = Setting { sill: :north, shade: :lace }
+  var jar = Jar { world, seed: 1, setting, hour: 90 * 24 }
+  while not Trouble.gloomy.afflicts(jar) { jar.hour += 1 }
+  expect jar.day() > 90
+
+  is_the_hour_before = each(true, false)
+  if is_the_hour_before { jar.hour -= 1 }
+  expected: List<Hardship> = if is_the_hour_before { [:dry_soil] } else { [:darkness, :dry_soil] }
+  jar.put_lid_on()
+  expect jar.pass_hour().witherings.map(withering => withering.hardships) == [expected]
+}
+
+test "a plant that a full jar of snails eats up is still reported" (seed: u32) {
+  var world = ground_of(Patch { water: 700 })
+  world.patches[0].moss = 40
+  for _ in 0..14 { world.welcome(:snail, 0, 200) }
+  var jar = Jar(world, seed)
+  jar.put_lid_on()
+  while jar.pass_hour().witherings.is_empty() { expect jar.world.has_plants() }
+  expect not jar.world.has_plants()
 }

@@ -1,5 +1,6 @@
 // Moss and ferns build themselves from the air's carbon by day, breathe a little of it back, and
 // drop the rest as leaves. They drop them much faster when they're in trouble.
+import ./causes { Hardship }
 import ./climate { Climate }
 import ./dice { Dice }
 import ./layout { Spot, neighbors, patch_count }
@@ -34,12 +35,20 @@ const fern_sporeling = 160
 // What a plant feels where it stands.
 data Habitat { light: Int, warmth: Int, moisture: Int, mold: Int }
 
-pub fn grow_plants(edit world: World, climate: Climate, edit dice: Dice) {
+// A plant's death. Darkness is a matter of the whole day, so it's the jar that adds that.
+pub data Withering { plant: Plant, hardships: List<Hardship> }
+
+pub fn grow_plants(
+  edit world: World,
+  climate: Climate,
+  edit dice: Dice,
+) -> ignorable List<Withering> {
   claim same_matter(old world, world)
   claim same_animals(old world, world)
   claim if has_moss(world) { has_moss(old world) }
   claim if has_ferns(world) { has_ferns(old world) }
 
+  var witherings = List<Withering>()
   for spot in 0..patch_count {
     habitat = Habitat {
       light: climate.light_at(spot),
@@ -48,10 +57,21 @@ pub fn grow_plants(edit world: World, climate: Climate, edit dice: Dice) {
       mold: world.patches[spot].mold,
     }
 
+    Patch { moss, fern, .. } = world.patches[spot]
     grow_patch(edit world.patches[spot], edit world.air, habitat, edit dice)
+    if moss > 0 and world.patches[spot].moss == 0 {
+      witherings.push(Plant.moss.withering(habitat, world.has_snail_at(spot)))
+    }
+
+    if fern > 0 and world.patches[spot].fern == 0 {
+      witherings.push(Plant.fern.withering(habitat, world.has_snail_at(spot)))
+    }
+
     spread_moss(edit world, spot, edit dice)
     spread_fern(edit world, spot, edit dice)
   }
+
+  witherings
 }
 
 fn grow_patch(edit patch: Patch, edit air: Air, habitat: Habitat, edit dice: Dice) {
@@ -95,6 +115,16 @@ fn Plant.distress(self, habitat: Habitat) -> Int {
   scorched = 25 * max(0, habitat.warmth - scorching)
   moldy = 5 * max(0, habitat.mold - harmful_mold)
   parched + drowned + scorched + moldy
+}
+
+fn Plant.withering(self, habitat: Habitat, has_snail: Bool) -> Withering {
+  var hardships = List<Hardship>()
+  if habitat.moisture < @driest { hardships.push(:dry_soil) }
+  if habitat.moisture > @wettest { hardships.push(:flooding) }
+  if habitat.warmth > scorching { hardships.push(:scorching) }
+  if habitat.mold > harmful_mold { hardships.push(:mold) }
+  if has_snail { hardships.push(:snails) }
+  Withering { plant: self, hardships }
 }
 
 fn any_neighbor(spot: Spot, edit dice: Dice) -> Spot {

@@ -63,3 +63,37 @@ test "a grown fern's spores take root, but never beside another fern" {
   expect ferny.size > 5
   expect ferny.all(spot => not neighbors(spot).any(other => ferny.has(other)))
 }
+
+// What a scrap of a plant dies of, in the middle of the jar and in the dark.
+fn hardships_of(
+  plant: Plant,
+  water: Units,
+  warmth: Int,
+  mold: Units,
+  snail: Spot?,
+) -> List<Hardship> {
+  var world = ground_of(Patch { water, mold }), dice = Dice(1, 0)
+  if plant == :moss { world.patches[0].moss = 10 } else { world.patches[0].fern = 10 }
+  world.welcome(:springtail, 0, 20)
+  if snail is some(spot) { world.welcome(:snail, spot, 260) }
+  [withering] = grow_plants(edit world, Climate { ..midnight, room: warmth }, edit dice)
+    else panic("just one plant should have died")
+  expect withering.plant == plant
+  withering.hardships
+}
+
+test hardships_of {
+  :moss, 450, 350, 60, none => []
+  :moss, 1250, 350, 60, 1   => []
+  :moss, 449, 200, 0, none  => [:dry_soil]
+  :moss, 1260, 200, 0, none => [:flooding]
+  :fern, 280, 200, 0, none  => []
+  :fern, 960, 200, 0, none  => []
+  :fern, 279, 200, 0, none  => [:dry_soil]
+  :fern, 970, 200, 0, none  => [:flooding]
+  :fern, 700, 351, 0, none  => [:scorching]
+  :moss, 700, 200, 61, none => [:mold]
+  :moss, 700, 200, 0, 0     => [:snails]
+  :moss, 0, 400, 99, 0      => [:dry_soil, :scorching, :mold, :snails]
+  :fern, 1000, 400, 99, 0   => [:flooding, :scorching, :mold, :snails]
+}

@@ -28,7 +28,7 @@ pub fn troubles_of(jar: Jar) -> List<Trouble> {
 // The warning comes a little before the snails start to suffocate.
 const stale_oxygen = Species.snail.habits.least_oxygen + 2000
 
-fn Trouble.afflicts(self, jar: Jar) -> Bool {
+pub fn Trouble.afflicts(self, jar: Jar) -> Bool {
   world = jar.world
   match self {
     :no_plants => not world.has_plants()

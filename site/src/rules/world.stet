@@ -149,6 +149,10 @@ pub fn World.population(self, species: Species) -> Int {
   @animals.count(animal => animal.species == species)
 }
 
+pub fn World.has_snail_at(self, spot: Spot) -> Bool {
+  @animals.any(animal => animal.species == :snail and animal.spot == spot)
+}
+
 pub fn World.welcome(edit self, species: Species, spot: Spot, body: Units) {
   @animals.push(Animal { id: @next_id, species, spot, body })
   @next_id += 1
