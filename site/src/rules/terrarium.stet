@@ -1,4 +1,4 @@
-// All that's kept from one visit to the next: the jar, its diary and the record.
+// All that's kept from one visit to the next: the jar, its diary, the record and the logbook.
 import json { Json }
 import time
 import ./census { Census }
@@ -6,8 +6,10 @@ import ./climate { Setting, Shade, Sill }
 import ./diary { Diary }
 import ./jar { Jar, is_only_aired, is_only_set_to, keeps_the_lid_on }
 import ./layout { pane_count }
+import ./logbook { Logbook }
 import ./promises { is_made, is_possible }
 import ./recipes { Recipe }
+import ./run { Run, is_up_to_date }
 import ./tending { Change, Refusal }
 import ./weather { days_a_year, hours_a_day }
 import ./world { has_all_four_kinds }
@@ -17,14 +19,20 @@ const longest_absence = days_a_year * hours_a_day
 
 // `record` is the most sealed days that any jar has had with all four kinds alive. The jar has
 // lived through real time up to `caught_up_to`, and `clock_lag` is how far the clock has been put
-// back behind that.
+// back behind that. `run` is the one in progress, and `logbook` has those that are finished.
 pub type Terrarium {
   pub readonly jar: Jar,
   caught_up_to: Moment,
   clock_lag: time.Milliseconds = 0s,
   pub readonly diary: Diary = Diary {},
   pub readonly record: Int = 0,
+  run: Run? = none,
+  pub readonly logbook: Logbook = Logbook {},
 }
+  // Each animal that was sealed in or born since is either alive, or logged as dead.
+  claim if @run is some(run) { @jar.is_sealed() and is_up_to_date(run, @jar) }
+  // Only the end of a run changes the finished ones.
+  claim every method except [lift_lid] { identical(@logbook, old @logbook) }
   // Nothing else can open a sealed jar, or replace it.
   claim every method except [lift_lid] { keeps_the_lid_on(old @jar, @jar) }
   // The record never falls, and only time can raise it.
@@ -39,6 +47,17 @@ pub Terrarium is Json
 
 pub fn Terrarium.new(recipe: Recipe, seed: u32, now: Moment) -> Terrarium {
   Terrarium { jar: Jar(recipe.world(), seed), caught_up_to: now }
+}
+
+// An older save has no log of the run that it's in, so one begins with the jar as it is now.
+pub fn Terrarium.run_in_progress(self) -> Run? {
+  claim match result {
+    some(run) => @jar.is_sealed() and is_up_to_date(run, @jar)
+    none => not @jar.is_sealed()
+  }
+
+  if not @jar.is_sealed() { return none }
+  @run else Run(@logbook.next_number(), @jar)
 }
 
 pub fn Terrarium.start_over(edit self, recipe: Recipe, seed: u32) {
@@ -59,6 +78,7 @@ pub fn Terrarium.put_lid_on(edit self, now: Moment) {
   }
 
   if @jar.is_sealed() { return }
+  @run = Run(@logbook.next_number(), @jar)
   @jar.put_lid_on()
   @caught_up_to = now
   @clock_lag = 0s
@@ -73,7 +93,12 @@ pub fn Terrarium.lift_lid(edit self, days_agreed: Int) {
   claim if fails { identical(self, old self) } else { is_only_aired(old @jar, @jar) }
 
   if @jar.sealed_days() > days_agreed { fail Refusal.count_went_up }
-  @diary.note_opening(@jar)
+  if @run_in_progress() is some(run) {
+    @diary.note_opening(@jar)
+    @logbook.file(run)
+  }
+
+  @run = none
   @jar.lift_lid()
 }
 
@@ -129,21 +154,21 @@ pub fn Terrarium.pass_hours(edit self, hours: Int) {
     identical(self, old self)
   }
 
+  var run = @run_in_progress() else return
   for lived in 0..hours {
     invariant keeps_the_lid_on(old @jar, @jar) and @record >= old @record
     invariant if has_all_four_kinds(@jar.world) { has_all_four_kinds(old @jar.world) }
-    invariant if old @jar.is_sealed() {
-      has_lived(lived, old self, self)
-    } else {
-      identical(self, old self)
-    }
+    invariant has_lived(lived, old self, self) and is_up_to_date(run, @jar)
 
     days_before = @jar.sealed_days()
-    @jar.pass_hour()
+    news = @jar.pass_hour()
+    run.log_hour(@jar, news)
     if @jar.sealed_days() == days_before { continue }
     @diary.write_up(@jar)
     if Census(@jar.world).has_every_kind() { @record = max(@record, @jar.sealed_days()) }
   }
+
+  @run = run
 }
 
 // A clock that has been put back keeps its lag, so that time goes on from its new reading. Once it

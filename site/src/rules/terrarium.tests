@@ -133,6 +133,7 @@ test "whatever its keeper does, a terrarium counts as a stopwatch would, and can
 ) {
   var terrarium = sealed(), now = Clock.now()
   var is_sealed = true, hours = 0, spare_minutes = 0, minutes_put_back = 0
+  var days_of_runs = List<Int>()
   for deed in deeds {
     match deed {
       :seal => terrarium.put_lid_on(now)
@@ -168,6 +169,7 @@ test "whatever its keeper does, a terrarium counts as a stopwatch would, and can
     }
 
     if deed == :seal { is_sealed = true }
+    if deed == :lift and is_sealed and hours >= 24 { days_of_runs.insert(0, hours / 24) }
     if deed == :lift { is_sealed = false }
     if not is_sealed {
       hours = 0
@@ -176,6 +178,9 @@ test "whatever its keeper does, a terrarium counts as a stopwatch would, and can
     }
 
     expect terrarium.jar.is_sealed() == is_sealed and terrarium.jar.sealed_days() == hours / 24
+    expect terrarium.logbook.runs.map(run => run.days) == days_of_runs
+    expect terrarium.run_in_progress().map(run => (run.number, run.days))
+      == if is_sealed { some((days_of_runs.size + 1, hours / 24)) } else { none }
   }
 
   expect json.decode<Terrarium>(json.encode(terrarium)) == terrarium
