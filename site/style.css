@@ -82,7 +82,8 @@ h2 { font: 700 1.15rem / 1.3 var(--font-heading) }
 .segmented { display: flex; width: 100% }
 .segmented button { flex: 1 }
 
-.toasts { --toasts-inset: auto 27rem 2.5rem auto }
+/* Notices stay over the picture, clear of the notebook's controls. */
+.toasts { --toasts-inset: auto 27rem 2.5rem auto; max-width: calc(100vw - 27.5rem) }
 
 /* Each thing in the jar has one color, wherever the notebook mentions it. */
 .swatch {
@@ -108,6 +109,6 @@ h2 { font: 700 1.15rem / 1.3 var(--font-heading) }
   html { scroll-padding-top: 48dvh }
   .page { display: block; min-height: 100dvh }
   .stage { height: 46dvh }
-  .toasts { --toasts-inset: auto 1rem 5.5rem auto }
+  .toasts { --toasts-inset: auto 1rem calc(54dvh + 0.25rem) 1rem; width: auto; max-width: none }
   .notebook { padding-inline: 1rem }
 }

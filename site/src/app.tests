@@ -1,5 +1,5 @@
 import test_tabs { css }
-import ./helpers { first_visit, return_to, woodland_after }
+import ./helpers { dry_jar, first_visit, return_to, woodland_after }
 
 with test_tabs
 
@@ -44,6 +44,18 @@ test "at any size, each control in the notebook shows when the keyboard reaches 
       control = tab.bounding_box(css(":focus"))
       expect not tab.bounding_boxes(covers).any(cover => cover.overlaps(control))
     }
+  }
+}
+
+test "at any size, the notice of an absence with four losses is on the screen and clear of the controls" {
+  set_time_limit(240s)
+  tab = return_to(dry_jar(24h * 30))
+  expect tab.has_text(css(".toast"), "The last fern died of dry soil.")
+  for (width, height) in [(1366, 650), (667, 375), (568, 320), (390, 700), (320, 568)] {
+    tab.resize(width, height)
+    notice = tab.bounding_box(css(".toast"))
+    expect notice.x >= 0.0 and notice.y >= 0.0 and notice.x + notice.width <= F64(width)
+    expect not tab.bounding_boxes(css(".notebook button")).any(control => control.overlaps(notice))
   }
 }
 

@@ -4,6 +4,7 @@ import time
 import ./rules/climate { Shade, Sill }
 import ./rules/diary { Diary }
 import ./rules/jar { Jar }
+import ./rules/tending { Item }
 import ./rules/terrarium { Terrarium }
 
 // Painting is most of a test's work, so these tabs get few frames.
@@ -41,6 +42,15 @@ pub fn woodland_after(
   terrarium.shade(shade)
   terrarium.put_lid_on(last_seen)
   terrarium.pass_hours(days * 24)
+  terrarium
+}
+
+// A jar with all four kinds and no water, which was sealed `absence` ago.
+pub fn dry_jar(absence: Duration) -> Terrarium {
+  last_seen = start_of_test() - absence
+  var terrarium = Terrarium(:empty, 1, last_seen)
+  for item in [Item.soil, :moss, :fern, :springtails, :snail] { terrarium.tend(:add(item, none)) }
+  terrarium.put_lid_on(last_seen)
   terrarium
 }
 

@@ -5,7 +5,7 @@ import widgets/dialog
 import widgets/toasts
 import ./rules/census { Census }
 import ./rules/climate { Shade, Sill }
-import ./rules/diary { Event }
+import ./rules/diary { obituary }
 import ./rules/jar { keeps_the_lid_on }
 import ./rules/recipes { Recipe }
 import ./rules/tending { Change }
@@ -40,6 +40,7 @@ pub live census = Census(@jar.world)
 pub live troubles = troubles_of(@jar)
 pub live diary = @saved.value.diary
 pub live record = @saved.value.record
+pub live run_in_progress = @saved.value.run_in_progress()
 pub live is_save_unreadable = @saved.is_unreadable
 pub live has_saving_failed = @saved.has_failed
 
@@ -149,15 +150,23 @@ task hurry_time {
 fn pass_hours(hours: Int) {
   before = @census
   save(it => it.pass_hours(hours))
-  announce_losses(before)
+  announce_since(before)
 }
 
-// A loss ends a time lapse, so that there's a chance to save what's left.
-fn announce_losses(before: Census) {
-  for kind in @census.lost_since(before) {
-    toasts.show(Event.died_out(kind).in_words(), kind: :warning, duration: 10s)
-    @is_time_lapse = false
-  }
+// An absence and its losses share one notice, which stays for longer if it has more to say.
+fn announce_since(before: Census, hours_away: Int = 0) {
+  losses = (@run_in_progress?.losses else []).filter(loss => before.count(loss.kind) > 0)
+  var news = losses.map(loss => obituary(loss.kind, loss.cause))
+  if hours_away >= 2 { news.insert(0, welcome_back(hours_away)) }
+  if news.is_empty() { return }
+  toasts.show(
+    news.join(" "),
+    kind: if losses.is_empty() { :info } else { :warning },
+    duration: 5s + 5s * news.size,
+  )
+
+  // A loss ends a time lapse, so that there's a chance to save what's left.
+  if not losses.is_empty() { @is_time_lapse = false }
 }
 
 task follow_real_time {
@@ -171,12 +180,10 @@ fn catch_up() {
   now = Clock.now()
   if not @jar.is_sealed() or @saved.value.is_caught_up(now) { return }
   before = @census
-  welcome_back(save(it => it.catch_up(now)))
-  announce_losses(before)
+  announce_since(before, hours_away: save(it => it.catch_up(now)))
 }
 
-fn welcome_back(hours: Int) {
-  if hours < 2 { return }
+fn welcome_back(hours: Int) -> Text {
   absence = if hours < 48 { "{hours} hours" } else { "{hours / hours_a_day} days" }
-  toasts.show("Welcome back. The jar lived {absence} while you were away.", duration: 10s)
+  "Welcome back. The jar lived {absence} while you were away."
 }

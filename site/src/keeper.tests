@@ -112,8 +112,24 @@ test "a lid that's lifted just as the device wakes doesn't lose the days that it
 test "a year away is lived through, and its losses are told" {
   tab = return_to(woodland_after(0, sill: :north, shade: :linen, absence: 24h * 365))
   expect days_shown(tab) == "365"
-  expect tab.is_visible("The last springtail died.")
+  expect tab.has_text(css(".toast"), "The last springtail died of stale air.")
   expect tab.has_text(css(".verdict"), "There are no animals.")
+}
+
+test "one notice tells of an absence and its losses, in order" {
+  tab = return_to(woodland_after(0, sill: :north, shade: :linen, absence: 24h * 110))
+  expect tab.count(css(".toast")) == 1
+  expect tab.is_visible(
+    "Welcome back. The jar lived 110 days while you were away. The last snail died of stale air. "
+      + "The last springtail died of stale air. The last fern died of darkness and mold."
+  )
+}
+
+test "a loss from before an absence isn't told again" {
+  tab = return_to(woodland_after(30, sill: :north, shade: :linen, absence: 24h * 30))
+  expect tab.is_visible(
+    "Welcome back. The jar lived 30 days while you were away. The last springtail died of stale air."
+  )
 }
 
 test "a hidden tab keeps real time, even in a time lapse" {
@@ -130,7 +146,7 @@ test "a loss is announced, and ends the time lapse" {
   expect tab.has_text(css(".verdict"), "The air is going stale.")
   tab.click("Time lapse")
   expect becomes_true(15s, () => tab.attribute("Watch", "aria-pressed") == "true")
-  expect tab.has_text(css(".toast"), "The last snail died.")
+  expect tab.has_text(css(".toast"), "The last snail died of stale air.")
 }
 
 test "two tabs look after the same jar" {

@@ -9,7 +9,7 @@ test "a year in an empty jar has its seasons, its milestones and a reminder ever
   jar.put_lid_on()
   for _ in 0..366 {
     for _ in 0..24 { jar.pass_hour() }
-    diary.write_up(jar)
+    diary.write_up(jar, [])
   }
 
   milestones = diary.entries.filter(entry => entry.event is :milestone(_))
@@ -24,7 +24,7 @@ test "a year in an empty jar has its seasons, its milestones and a reminder ever
 test "a hatching is noted only if there are more snails than yesterday" {
   (snails, expected) = each((u16(1), 1), (u16(2), 0), (u16(3), 0))
   var diary = Diary { counts: [Census { counts: [24, 3, 18, snails] }] }
-  diary.write_up(Jar(Recipe.woodland.world(), 1))
+  diary.write_up(Jar(Recipe.woodland.world(), 1), [])
   expect days_of(:snail_hatched, diary).size == expected
 }
 

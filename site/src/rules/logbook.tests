@@ -93,6 +93,10 @@ test "an older save keeps its record and diary, and its run is logged from then 
   expect run.losses.map(loss => (loss.kind, loss.day)) == [(:springtails, 53)]
   expect run.tally(:springtail).at_start == 17 and run.tally(:springtail).alive() == 0
   expect run.tally(:snail) == Tally { at_start: 0 }
+
+  losses = terrarium.diary.entries.filter(entry => entry.event is :died_out(_))
+  expect losses.map(entry => "{entry.day}: {entry.in_words()}")
+    == ["22: The last snail died.", "53: The last springtail died of stale air."]
 }
 
 test "an older save that still has all four kinds has had them all along" {

@@ -94,7 +94,7 @@ pub fn Terrarium.lift_lid(edit self, days_agreed: Int) {
 
   if @jar.sealed_days() > days_agreed { fail Refusal.count_went_up }
   if @run_in_progress() is some(run) {
-    @diary.note_opening(@jar)
+    @diary.note_opening(@jar, run.losses)
     @logbook.file(run)
   }
 
@@ -164,7 +164,7 @@ pub fn Terrarium.pass_hours(edit self, hours: Int) {
     news = @jar.pass_hour()
     run.log_hour(@jar, news)
     if @jar.sealed_days() == days_before { continue }
-    @diary.write_up(@jar)
+    @diary.write_up(@jar, run.losses)
     if Census(@jar.world).has_every_kind() { @record = max(@record, @jar.sealed_days()) }
   }
 

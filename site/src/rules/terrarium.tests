@@ -5,7 +5,7 @@ fn sealed(recipe: Recipe = :woodland) -> Terrarium {
 }
 
 fn story(terrarium: Terrarium) -> List<Text> {
-  terrarium.diary.entries.map(entry => entry.event.in_words())
+  terrarium.diary.entries.map(entry => entry.in_words())
 }
 
 test "parts of an hour add up from one visit to the next" {
@@ -79,7 +79,7 @@ test "the record stops on the day that a kind dies out" {
   terrarium.pass_hours(40 * 24)
   loss = terrarium.diary.entries.first_where(entry => entry.event is :died_out(_))
     else panic("nothing died out")
-  expect loss.event.in_words() == "The last snail died."
+  expect loss.in_words() == "The last snail died of stale air."
   expect terrarium.record == loss.day - 1
   expect story(terrarium).count(line => line == "It's too dark.") == 1
 }
@@ -92,7 +92,7 @@ test "the diary has a loss even if the lid comes off before the day is out" {
   while terrarium.jar.world.population(:snail) > 0 { terrarium.pass_hours(1) }
   terrarium.lift_lid(21)
   expect story(terrarium).reversed()[..2]
-    == ["The lid came off after 21 sealed days.", "The last snail died."]
+    == ["The lid came off after 21 sealed days.", "The last snail died of stale air."]
 }
 
 test "however often the lid comes off, the diary tells of each season and loss once" {
@@ -109,7 +109,8 @@ test "however often the lid comes off, the diary tells of each season and loss o
   }
 
   news = terrarium.diary.entries.filter(entry => entry.event is :season(_) | :died_out(_))
-  expect news.map(entry => entry.event.in_words()) == ["Summer came.", "The last springtail died."]
+  expect news.map(entry => entry.in_words())
+    == ["Summer came.", "The last springtail died of thirst."]
 }
 
 type Hours = Int where 0 <= it <= 30

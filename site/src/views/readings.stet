@@ -130,7 +130,7 @@ view Entries() {
           class.loss={entry.event is :died_out(_)}
           class.milestone={entry.event is :milestone(_)}
         >
-          {entry.event.in_words()}
+          {entry.in_words()}
         </span>
       </li>
     }
