@@ -76,6 +76,7 @@ h2 { font: 700 1.15rem / 1.3 var(--font-heading) }
 
 .notebook :is(h1, h2, p) { margin: 0 }
 .notebook > header { display: grid; gap: 0.4rem }
+.title { display: flex; align-items: center; justify-content: space-between; gap: 0.5rem }
 
 .hint { color: var(--muted-foreground); font-size: 0.8rem }
 

@@ -3,6 +3,7 @@ import widgets/toasts
 import widgets/tooltips
 import ./keeper
 import ./rules/terrarium { Terrarium }
+import ./views/logbook { LogbookButton, LogbookSheet }
 import ./views/readings { Readings }
 import ./views/stage { Stage }
 import ./views/vigil { LidButton, Pacing, Record, SealedDays, Shading, Turning, Verdict }
@@ -34,6 +35,7 @@ view Page() {
         <LidButton/>
       </footer>
     </div>
+    <LogbookSheet/>
     <dialog.ConfirmDialog/>
     <toasts.ToastList/>
     <tooltips.Tooltips/>
@@ -54,7 +56,7 @@ view SavingProblem() {
 
 view LidOff() {
   <header>
-    <h1>"Put the Lid On"</h1>
+    <div class="title"><h1>"Put the Lid On"</h1><LogbookButton/></div>
     <p class="hint">"Plant a little world. How long can it run without being opened?"</p>
     if keeper.record > 0 { <Record/> }
     <FreshStarts/>
@@ -68,7 +70,7 @@ view LidOff() {
 
 view LidOn() {
   <header>
-    <h1 class="modest">"Put the Lid On"</h1>
+    <div class="title"><h1 class="modest">"Put the Lid On"</h1><LogbookButton/></div>
     <SealedDays/>
   </header>
   <div class="controls">

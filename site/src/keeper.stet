@@ -41,6 +41,7 @@ pub live troubles = troubles_of(@jar)
 pub live diary = @saved.value.diary
 pub live record = @saved.value.record
 pub live run_in_progress = @saved.value.run_in_progress()
+pub live logbook = @saved.value.logbook
 pub live is_save_unreadable = @saved.is_unreadable
 pub live has_saving_failed = @saved.has_failed
 

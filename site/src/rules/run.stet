@@ -6,6 +6,7 @@ import ./jar { Jar }
 import ./nature { News }
 import ./species { Species }
 import ./weather { hours_a_day }
+import ./words { listed }
 import ./world { World }
 
 // `planted` is the jar as it stood when the lid went on. A run that was already sealed in an older
@@ -21,6 +22,17 @@ pub data Tally { at_start: u32, born: u32 = 0, died: [u32; 5] = [0; 5] }
 pub fn Tally.died_of(self, peril: Peril) -> Int { @died[Int(peril)] }
 
 pub fn Tally.alive(self) -> Int { Int(@at_start) + @born - @died.sum(count => Int(count)) }
+
+pub fn Tally.in_words(self) -> Text {
+  perils = Peril.all.filter(peril => @died_of(peril) > 0)
+  deaths = perils.map(peril => {
+    verb = if peril == perils[0] { "died of" } else { "of" }
+    "{@died_of(peril).with_commas()} {verb} {peril.words}"
+  })
+
+  births = if @born == 0 { "none" } else { Int(@born).with_commas() }
+  "{births} born, {if deaths.is_empty() { "none died" } else { listed(deaths, "and") }}"
+}
 
 // `full_days` is how many sealed days ended with all four kinds alive. It's none if a kind had gone
 // before the log began. `tallies` has one for each Species, in order.

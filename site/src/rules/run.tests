@@ -78,3 +78,6 @@ test "a kind that was never there isn't lost, and all four last no days" {
   run = run_of(Jar(Recipe.bog.world(), 1), 72)
   expect run.losses == [] and run.days == 3 and run.full_days == 0
 }
+
+expect Tally { at_start: 9, born: 1200, died: [1, 0, 3, 0, 1100] }.in_words()
+  == "1,200 born, 1 died of hunger, 3 of heat and 1,100 of old age"

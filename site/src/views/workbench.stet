@@ -1,9 +1,11 @@
 // What's shown while the lid is off: the things to put in, and the sills to choose from.
 import icons { Icon }
 import ../keeper
+import ../rules/census { Census }
 import ../rules/climate { Sill }
 import ../rules/recipes { Recipe }
 import ../rules/tending { Item }
+import ../rules/world { World }
 
 pub table name_of(item: Item) -> Str {
   :gravel      => "Gravel"
@@ -32,15 +34,15 @@ table outlook_from(sill: Sill) -> Str {
   :west  => "Strong afternoon sun. Watch out for heatwaves."
 }
 
-fn amount_of(item: Item) -> Text {
+pub fn amount_of(item: Item, world: World) -> Text {
   match item {
-    :gravel => "{keeper.jar.world.gravel}"
-    :soil => "{keeper.jar.world.soil}"
-    :water => "{keeper.jar.world.mean_moisture()}%"
-    :moss => "{keeper.census.count(:moss)}"
-    :fern => "{keeper.census.count(:ferns)}"
-    :springtails => "{keeper.census.count(:springtails)}"
-    :snail => "{keeper.census.count(:snails)}"
+    :gravel => "{world.gravel}"
+    :soil => "{world.soil}"
+    :water => "{world.mean_moisture()}%"
+    :moss => "{Census(world).count(:moss)}"
+    :fern => "{Census(world).count(:ferns)}"
+    :springtails => "{Census(world).count(:springtails)}"
+    :snail => "{Census(world).count(:snails)}"
   }
 }
 
@@ -81,7 +83,7 @@ view Supply(item: Item) {
     >
       <Icon name={icons.minus}/>
     </button>
-    <output aria-label={name_of(item)}>{amount_of(item)}</output>
+    <output aria-label={name_of(item)}>{amount_of(item, keeper.jar.world)}</output>
     <button
       class="icon small"
       aria-label="Add {item.name}"
