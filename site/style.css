@@ -83,6 +83,8 @@ h2 { font: 700 1.15rem / 1.3 var(--font-heading) }
 .segmented { display: flex; width: 100% }
 .segmented button { flex: 1 }
 
+dialog.logbook { padding-top: 0; background: var(--paper); scroll-padding-top: 4rem }
+
 /* Notices stay over the picture, clear of the notebook's controls. */
 .toasts { --toasts-inset: auto 27rem 2.5rem auto; max-width: calc(100vw - 27.5rem) }
 
@@ -112,4 +114,5 @@ h2 { font: 700 1.15rem / 1.3 var(--font-heading) }
   .stage { height: 46dvh }
   .toasts { --toasts-inset: auto 1rem calc(54dvh + 0.25rem) 1rem; width: auto; max-width: none }
   .notebook { padding-inline: 1rem }
+  dialog.logbook { width: 100%; max-width: none; padding-inline: 1rem }
 }

@@ -9,13 +9,15 @@ import ./views/stage { Stage }
 import ./views/vigil { LidButton, Pacing, Record, SealedDays, Shading, Turning, Verdict }
 import ./views/workbench { FreshStarts, Workbench }
 
-// Neither of these can be undone, so each needs a yes.
+// None of these can be undone, so each needs a yes.
 claim before keeper.lift_lid(_) { dialog.confirm returned true }
 claim before keeper.start_over(_) { dialog.confirm returned true }
+claim before keeper.plant_again(_) { dialog.confirm returned true }
 
 // There's no other way to open the jar or to replace it. `set_pace` saves only the pace.
 claim never uses Terrarium.lift_lid except [keeper.lift_lid]
 claim never uses Terrarium.start_over except [keeper.start_over]
+claim never uses Terrarium.plant_again except [keeper.plant_again]
 
 claim never uses Storage.set except [keeper.save, keeper.lift_lid, keeper.set_pace]
 

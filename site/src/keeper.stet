@@ -79,7 +79,7 @@ pub fn move_to(sill: Sill) { look_after(it => it.move_to(sill)) }
 pub action ask_to_start_over(recipe: Recipe) {
   skip if running
 
-  detail = "This jar and its diary will be gone. Your record is kept."
+  detail = "This jar and its diary will be gone. Your record and logbook are kept."
   if await dialog.confirm(
     "Start a new jar?",
     detail: detail,
@@ -93,6 +93,28 @@ pub action ask_to_start_over(recipe: Recipe) {
 pub fn start_over(recipe: Recipe) {
   seed = new_seed()
   look_after(it => it.start_over(recipe, seed)) catch refusal { toasts.show(refusal.reason) }
+}
+
+// Returns whether the run was planted.
+pub fn ask_to_plant_again(number: Int) -> Bool {
+  detail = "This jar and its diary will be gone. Your record and logbook are kept."
+  is_agreed = await dialog.confirm(
+    "Plant run {number} again?",
+    detail: detail,
+    accept: "Plant it",
+    is_destructive: true,
+  )
+
+  is_agreed and plant_again(number)
+}
+
+pub fn plant_again(number: Int) -> Bool {
+  look_after(it => it.plant_again(number)) catch refusal {
+    toasts.show(refusal.reason)
+    return false
+  }
+
+  true
 }
 
 pub fn turn(panes: Int) { look_after(it => it.turn(panes)) }

@@ -9,6 +9,10 @@ pub data Logbook { runs: List<Run> = [] }
 // The latest run is always kept, so no number is used twice.
 pub fn Logbook.next_number(self) -> Int { (@runs.first()?.number else 0) + 1 }
 
+pub fn Logbook.find(self, number: Int) -> read Run? {
+  @runs.first_where(run => run.number == number)
+}
+
 // The number of the run in which all four kinds lasted longest, or of the earliest on a tie.
 pub fn Logbook.best(self) -> Int? {
   claim (result is none) == @runs.is_empty()

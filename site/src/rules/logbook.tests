@@ -3,6 +3,7 @@ import ./climate { Shade, Sill }
 import ./jar { Jar }
 import ./recipes { Recipe }
 import ./run { Tally }
+import ./tending { Change, Refusal }
 import ./terrarium { Terrarium }
 
 fn woodland(sill: Sill, shade: Shade) -> Terrarium {
@@ -72,6 +73,96 @@ test "a run is filed as it stood, and outlasts a new jar" {
   expect terrarium.logbook.runs == [run] and terrarium.run_in_progress() is none
 }
 
+// The woodland's first run is on North under Linen, and its second on South with no shade.
+fn after_two_runs() -> Terrarium {
+  var terrarium = woodland(:north, :linen)
+  finish_run(edit terrarium, 513)
+  first = copy terrarium.logbook.runs[0]
+  terrarium.plant_again(1)
+  terrarium.move_to(:south)
+  terrarium.shade(:bare)
+  seal_for(edit terrarium, 2115)
+  expect terrarium.logbook.best() == 1
+  terrarium.lift_lid(88)
+  expect terrarium.logbook.runs[1] == first and terrarium.logbook.best() == 2
+  terrarium
+}
+
+test "a run that's planted again starts as it did, and ends as it did" {
+  fresh = woodland(:north, :linen)
+  var terrarium = copy fresh
+  seal_for(edit terrarium, 513)
+  first = copy terrarium
+  terrarium.lift_lid(21)
+  terrarium.plant_again(1)
+  expect terrarium.jar == fresh.jar and terrarium.diary == fresh.diary and terrarium.record == 21
+
+  seal_for(edit terrarium, 513)
+  expect terrarium.jar.seal.map(seal => (seal.water, seal.carbon)) == (40_560, 35_820)
+  expect terrarium.jar == first.jar and terrarium.diary == first.diary
+  expect terrarium.run_in_progress() == first.run_in_progress().map(run => Run { ..run, number: 2 })
+}
+
+type Care { hours: u8, turn: i8, shade: Shade }
+type Cares = List<Care> where it.size <= 4
+
+fn look_after(edit terrarium: Terrarium, cares: [Care]) -> Jar {
+  seal_for(edit terrarium, 24)
+  for care in cares {
+    terrarium.turn(care.turn)
+    terrarium.shade(care.shade)
+    terrarium.pass_hours(care.hours)
+  }
+
+  jar = copy terrarium.jar
+  terrarium.lift_lid(jar.sealed_days())
+  jar
+}
+
+test "any run that's planted again, and turned and shaded alike, lives the same life" (
+  seed: u32,
+  sill: Sill,
+  earlier: Cares,
+  changes: List<Change>,
+  cares: Cares,
+) {
+  set_time_limit(120s)
+
+  // An earlier run leaves the jar with a date, a turn and a history of its own.
+  var terrarium = Terrarium(:woodland, seed, Clock.now())
+  _ = look_after(edit terrarium, earlier)
+  terrarium.move_to(sill)
+  for change in changes {
+    terrarium.tend(change) catch _ { continue }
+  }
+
+  first = look_after(edit terrarium, cares)
+  terrarium.start_over(:bog, ~seed)
+  terrarium = json.decode<Terrarium>(json.encode(terrarium))
+  terrarium.plant_again(2)
+  expect look_after(edit terrarium, cares) == first
+  expect terrarium.logbook.runs[0] == Run { ..terrarium.logbook.runs[1], number: 3 }
+}
+
+test "nine short runs push out all but the best, and one of 23 hours isn't kept" {
+  var terrarium = after_two_runs()
+  second = copy terrarium.logbook.runs[0]
+  expect second.full_days == 88 and second.losses.map(loss => loss.day) == [89]
+  for _ in 0..9 {
+    terrarium.start_over(:woodland, 1)
+    finish_run(edit terrarium, 24)
+  }
+
+  full = copy terrarium.logbook
+  expect numbers(full) == [11, 10, 9, 8, 7, 6, 5, 4, 2] and full.best() == 2
+  finish_run(edit terrarium, 23)
+  expect terrarium.logbook == full
+  expect terrarium.plant_again(3) fails Refusal.run_gone
+  terrarium.put_lid_on(Clock.now())
+  expect terrarium.run_in_progress()?.number == 12
+  expect terrarium.plant_again(2) fails Refusal.lid_on
+}
+
 test "a save whose births and deaths don't add up is refused" {
   var terrarium = woodland(:north, :linen)
   seal_for(edit terrarium, 513)
@@ -93,6 +184,7 @@ test "an older save keeps its record and diary, and its run is logged from then 
   expect run.losses.map(loss => (loss.kind, loss.day)) == [(:springtails, 53)]
   expect run.tally(:springtail).at_start == 17 and run.tally(:springtail).alive() == 0
   expect run.tally(:snail) == Tally { at_start: 0 }
+  expect terrarium.plant_again(1) fails Refusal.start_unknown
 
   losses = terrarium.diary.entries.filter(entry => entry.event is :died_out(_))
   expect losses.map(entry => "{entry.day}: {entry.in_words()}")

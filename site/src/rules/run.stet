@@ -9,9 +9,11 @@ import ./weather { hours_a_day }
 import ./words { listed }
 import ./world { World }
 
+pub type OpenJar = Jar where not it.is_sealed()
+
 // `planted` is the jar as it stood when the lid went on. A run that was already sealed in an older
 // save has no such thing, and has only been logged since it had that many sealed days.
-pub type Start = planted(Jar) | unknown(logged_after_days: Int)
+pub type Start = planted(OpenJar) | unknown(logged_after_days: Int)
 
 // `day` is the sealed day, and hours 1 to 24 are day 1.
 pub data Loss { key kind: Kind, day: Int, cause: Cause }

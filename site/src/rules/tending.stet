@@ -18,6 +18,8 @@ pub table Refusal | reason: Str {
   soil_in_use     | "Things are living in that last scoop of soil."
   lid_on          | "Lift the lid first."
   count_went_up   | "The count has gone up since you were asked, so the lid is still on."
+  run_gone        | "That run is no longer in the logbook."
+  start_unknown   | "That run's start is unknown, so it can't be planted again."
 }
 
 // These two are for each patch.

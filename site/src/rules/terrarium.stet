@@ -69,6 +69,26 @@ pub fn Terrarium.start_over(edit self, recipe: Recipe, seed: u32) {
   @diary = Diary {}
 }
 
+// Brings back a finished run's jar, as it stood when its lid went on.
+pub fn Terrarium.plant_again(edit self, number: Int) {
+  claim succeeds == (not old @jar.is_sealed() and @logbook.find(number)?.start is some(:planted(_)))
+  claim if fails {
+    identical(self, old self)
+  } else {
+    any run in @logbook.runs {
+      run.number == number and run.start is :planted(start) and identical(@jar, start)
+    }
+  }
+
+  claim if succeeds { not @jar.is_sealed() and @diary == Diary {} }
+
+  if @jar.is_sealed() { fail Refusal.lid_on }
+  run = @logbook.find(number) else fail Refusal.run_gone
+  :planted(start) = run.start else fail Refusal.start_unknown
+  @jar = start
+  @diary = Diary {}
+}
+
 pub fn Terrarium.put_lid_on(edit self, now: Moment) {
   claim identical(@jar.world, old @jar.world)
   claim if old @jar.is_sealed() {

@@ -1,5 +1,12 @@
 .heading { display: flex; align-items: center; gap: 0.6rem }
-.top { justify-content: space-between }
+
+.top {
+  position: sticky;
+  top: 0;
+  justify-content: space-between;
+  padding-block: 0.5rem;
+  background: var(--paper);
+}
 
 article {
   display: grid;

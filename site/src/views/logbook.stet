@@ -16,7 +16,16 @@ table under(shade: Shade) -> Str {
   :linen => "under linen"
 }
 
+type Standing = in_progress | finished | best
+
 var is_open = false
+
+// The logbook closes, to show the jar that it has brought back.
+action replant(number: Int) {
+  skip if running
+
+  if await keeper.ask_to_plant_again(number) { @is_open = false }
+}
 
 pub view LogbookButton() {
   <button class="small" on.click={@is_open = true}>
@@ -46,9 +55,9 @@ pub view LogbookSheet() {
 view Runs() {
   live best = keeper.logbook.best()
 
-  if keeper.run_in_progress is some(run) { <RunPage run={run} mark="In progress"/> }
+  if keeper.run_in_progress is some(run) { <RunPage run={run} standing={:in_progress}/> }
   for run in keeper.logbook.runs {
-    <RunPage run={run} mark={if run.number == @best { "Best" } else { "" }}/>
+    <RunPage run={run} standing={if run.number == @best { :best } else { :finished }}/>
   }
 
   <p class="hint">
@@ -59,13 +68,12 @@ view Runs() {
   </p>
 }
 
-view RunPage(run: Run, mark: Str) {
+view RunPage(run: Run, standing: Standing) {
   <article id="run-{run.number}">
     <div class="heading">
       <h3>"Run {run.number}"</h3>
-      if not mark.is_empty() {
-        <span class="badge" class.primary={mark == "Best"}>{mark}</span>
-      }
+      if standing == :in_progress { <span class="badge">"In progress"</span> }
+      if standing == :best { <span class="badge primary">"Best"</span> }
     </div>
     <p class="lasted">
       <b>"{run.days.with_noun("sealed day", "sealed days")}. "</b>
@@ -99,7 +107,21 @@ view RunPage(run: Run, mark: Str) {
         <p class="tally"><b>"{kind_of(species).label}: "</b>{run.tally(species).in_words()}</p>
       }
     </div>
+    if standing != :in_progress and run.start is :planted(_) { <PlantAgain number={run.number}/> }
   </article>
+}
+
+view PlantAgain(number: Int) {
+  <div class="row">
+    <button
+      aria-label="Plant it again: run {number}"
+      disabled={keeper.jar.is_sealed()}
+      on.click={replant(number)}
+    >
+      <Icon name={icons.sprout}/>"Plant it again"
+    </button>
+    if keeper.jar.is_sealed() { <span class="hint">"Lift the lid first."</span> }
+  </div>
 }
 
 view Planting(jar: Jar) {

@@ -1,5 +1,8 @@
+import json
 import test_tabs { BrowserTab, css, wait }
-import ../helpers { dry_jar, first_visit, return_to, terrarium_of, woodland_after }
+import ../helpers {
+  amounts, dry_jar, first_visit, return_to, saved_jar, terrarium_of, woodland_after,
+}
 import ../rules/terrarium { Terrarium }
 
 with test_tabs
@@ -92,4 +95,71 @@ test "a run from an older save says what's unknown" {
     "Springtails: none born, none died",
     "Snails: none born, none died",
   ]
+
+  tab.click("Close the logbook")
+  tab.click("Lift the lid")
+  tab.click("Lift it")
+  tab.click("Logbook")
+  expect headings(tab) == ["Run 1 Best"] and tab.count(css("article button")) == 0
+}
+
+test "planting a run again needs a yes, and brings back its jar with the lid off" {
+  tab = reading(after_one_run())
+  tab.click("Plant it again: run 1")
+  tab.click("Cancel")
+  expect saved_jar(tab) == after_one_run().jar
+  tab.click("Plant it again: run 1")
+  tab.click("Plant it")
+  expect tab.count(css("dialog")) == 0 and amounts(tab) == "2 2 66% 24 3 18 2"
+  expect ["North", "Linen"].all(choice => tab.attribute(choice, "aria-pressed") == "true")
+  expect tab.texts(css(".record")) == ["Best with all four kinds alive: 21 days"]
+
+  tab.click("Put the lid on")
+  tab.click("Diary")
+  expect tab.texts(css(".diary li")) == ["Day 0 The lid went on."]
+  tab.click("Logbook")
+  expect headings(tab) == ["Run 2 In progress", "Run 1 Best"] and lines_of(tab, 1) == first_run
+  expect tab.count(css("article button")) == 1 and tab.is_disabled("Plant it again: run 1")
+}
+
+test "a yes to planting again doesn't replace a jar that another tab has since sealed" {
+  set_time_limit(120s)
+  (one, other) = (reading(after_one_run()), first_visit())
+  one.click("Plant it again: run 1")
+  other.click("Put the lid on")
+  other.click("Real time")
+  left = other.stored(:local, "terrarium")
+  one.click("Plant it")
+  expect one.has_text(css(".toast"), "Lift the lid first.")
+  expect one.stored(:local, "terrarium") == left and saved_jar(one).is_sealed()
+}
+
+test "the best comes after the eight latest, and a run that has just gone can't be planted" {
+  var terrarium = after_one_run()
+  for _ in 0..8 { terrarium = after_another_day(terrarium) }
+  tab = reading(terrarium)
+  tab.click("Plant it again: run 2")
+  terrarium = after_another_day(terrarium)
+  tab.store(:local, "terrarium", json.encode(terrarium))
+  tab.click("Plant it")
+  expect tab.is_visible("That run is no longer in the logbook.") and saved_jar(tab) == terrarium.jar
+  expect headings(tab) == [10, 9, 8, 7, 6, 5, 4, 3].map(number => "Run {number}") + ["Run 1 Best"]
+}
+
+fn after_another_day(take terrarium: Terrarium) -> Terrarium {
+  terrarium.put_lid_on(Clock.now())
+  terrarium.pass_hours(24)
+  terrarium.lift_lid(1)
+  terrarium
+}
+
+test "the logbook fits a small phone" {
+  var terrarium = after_one_run()
+  terrarium.put_lid_on(Clock.now())
+  terrarium.pass_hours(100 * 24)
+  tab = reading(terrarium)
+  tab.resize(320, 568)
+  wait(1s)
+  sheet = tab.bounding_box(css("dialog"))
+  expect sheet.x == 0.0 and sheet.width == 320.0 and not tab.overflows_horizontally(css("dialog"))
 }
