@@ -61,12 +61,13 @@
   gap: 0.75rem;
   min-height: 4.9rem;
   margin-top: auto;
+  padding-block: 0.4rem;
   border-top: 1px solid var(--border);
   background: var(--paper);
 }
 
 /* A control that gets the focus is scrolled clear of the footer, which long advice makes taller. */
-.notebook > :not(footer) * { scroll-margin-bottom: 7rem }
+.notebook > :not(footer) * { scroll-margin-bottom: 10.5rem }
 
 .controls { display: grid; gap: 0.35rem }
 

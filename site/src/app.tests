@@ -32,8 +32,13 @@ test "at any size, each control in the notebook shows when the keyboard reaches 
   (width, height) = each((1366, 650), (667, 375), (390, 700), (320, 568))
   tab.resize(width, height)
 
-  // The advice makes the footer taller.
+  // The advice and the missing kinds make the footer taller.
   for _ in 0..6 { tab.click("Add water") }
+  for _ in 0..3 {
+    tab.click("Remove fern")
+    tab.click("Remove springtails")
+  }
+
   covers = css("footer, .stage")
   for (start, key, end) in [
     ("Woodland", "tab", "Turn right"), ("Turn right", "shift+tab", "Woodland"),

@@ -1,5 +1,5 @@
 // What's going wrong in a jar, and what its keeper could do about it.
-import ./climate { Climate }
+import ./climate { Climate, Shade }
 import ./jar { Jar }
 import ./layout { lean, spots }
 import ./plants { Plant, harmful_mold, scorching }
@@ -23,6 +23,21 @@ pub table Trouble | title: Str                   | advice: Str {
 
 pub fn troubles_of(jar: Jar) -> List<Trouble> {
   Trouble.all.filter(trouble => trouble.afflicts(jar))
+}
+
+pub data Warning { title: Text, advice: Text }
+
+// The most urgent trouble, and what to do about it. The usual advice on stale air is no use once
+// the shade is off.
+pub fn warning_of(troubles: [Trouble], shade: Shade) -> Warning? {
+  if troubles.has(:stale_air) and shade == :bare {
+    return Warning {
+      title: Trouble.stale_air.title,
+      advice: "With no shade to remove, it takes an opening: let in fresh air, and try more plants.",
+    }
+  }
+
+  troubles.first().map(trouble => Warning { title: trouble.title, advice: trouble.advice })
 }
 
 // The warning comes a little before the snails start to suffocate.

@@ -50,3 +50,9 @@ test "mold is spreading once it harms three patches" {
   world.patches[2].mold = 61
   expect troubles_of(Jar(world, 1)) == [:moldy]
 }
+
+test "stale air with no shade is told even when there are no plants" {
+  troubles = [Trouble.no_plants, :stale_air]
+  expect warning_of(troubles, :bare)?.title == "The air is going stale"
+  expect warning_of(troubles, :lace)?.title == "There are no plants"
+}

@@ -23,5 +23,6 @@
 
 .verdict.troubled { border-color: #d9822b }
 .verdict strong { display: block; color: var(--foreground); font-size: 0.875rem }
+.lack { display: block; color: light-dark(#a5401c, #f0a07c) }
 
 .lid { flex: none; min-height: 2.75rem }

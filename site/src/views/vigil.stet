@@ -2,6 +2,7 @@
 import icons { Icon }
 import ../keeper { Pace }
 import ../rules/climate { Shade }
+import ../rules/troubles { warning_of }
 import ../rules/weather { hours_a_day, season_on, weather_on }
 
 const eighth_of_a_turn = 3
@@ -81,16 +82,23 @@ pub view Pacing() {
   </div>
 }
 
-// The most urgent trouble, and what to do about it.
+// Any kinds that are missing, and then the most urgent trouble and what to do about it.
 pub view Verdict() {
-  <p class="verdict" class.troubled={not keeper.troubles.is_empty()} role="status">
-    if keeper.troubles.first() is some(trouble) {
-      <strong>"{trouble.title}. "</strong>
-      {trouble.advice}
-    } else if keeper.jar.is_sealed() {
+  live lack = keeper.census.lack_in_words()
+  live warning = warning_of(keeper.troubles, keeper.jar.setting.shade)
+  live is_troubled = @lack is not none or @warning is not none
+
+  <p class="verdict" class.troubled={@is_troubled} role="status">
+    if @lack is some(lack) {
+      <span class="lack">"{lack}, so this jar can't raise the record. "</span>
+    }
+    if @warning is some(warning) {
+      <strong>"{warning.title}. "</strong>
+      {warning.advice}
+    } else if not @is_troubled and keeper.jar.is_sealed() {
       <strong>"Nothing needs doing. "</strong>
       "Come back whenever you like. Life goes on."
-    } else {
+    } else if not @is_troubled {
       <strong>"This looks promising. "</strong>
       "Time stands still until the lid is on."
     }

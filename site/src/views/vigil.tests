@@ -1,0 +1,47 @@
+import test_tabs { BrowserTab, css }
+import ../helpers { first_visit, return_to, terrarium_of }
+import ../rules/jar { Jar }
+import ../rules/recipes { Recipe }
+
+with test_tabs
+
+fn verdict(tab: BrowserTab) -> Text { tab.texts(css(".verdict")).join("") }
+
+test "a jar with all four kinds and no trouble is said to be well" {
+  tab = first_visit()
+  expect verdict(tab) == "This looks promising. Time stands still until the lid is on."
+  tab.click("Put the lid on")
+  expect verdict(tab) == "Nothing needs doing. Come back whenever you like. Life goes on."
+}
+
+test "a jar that lacks a kind can't raise the record, with the lid off or on" {
+  tab = first_visit()
+  for _ in 0..2 { tab.click("Remove snail") }
+  expect verdict(tab) == "There are no snails, so this jar can't raise the record."
+  tab.click("Put the lid on")
+  expect verdict(tab) == "There are no snails, so this jar can't raise the record."
+}
+
+test "a trouble is still told beside a missing kind" {
+  tab = first_visit()
+  tab.click("Snail bog")
+  tab.click("Start over")
+  expect verdict(tab)
+    == "There are no springtails, so this jar can't raise the record. "
+      + "The soil is waterlogged. Ferns drown unless there's gravel to drain into."
+}
+
+test "stale air takes an opening once there's no shade to remove" {
+  var world = Recipe.woodland.world()
+  world.air.oxygen = 11_000
+  var jar = Jar(world, 1)
+  jar.shade(:lace)
+  jar.put_lid_on()
+  tab = return_to(terrarium_of(jar))
+  expect verdict(tab)
+    == "The air is going stale. Plants need more light to keep up with the breathing."
+  tab.click("None")
+  expect verdict(tab)
+    == "The air is going stale. "
+      + "With no shade to remove, it takes an opening: let in fresh air, and try more plants."
+}
