@@ -164,8 +164,12 @@ task hurry_time {
   run while @jar.is_sealed() and @pace != :real_time and not ask_to_lift_lid.running
   restart on @pace
 
+  var due = Clock.monotonic()
   loop {
-    await sleep(@pace.tick)
+    // A full logbook takes longer to save, so that time comes out of the wait.
+    now = Clock.monotonic()
+    due = max(due + @pace.tick, now)
+    await sleep(due - now)
     if Window.is_visible() { pass_hours(@pace.hours) }
   }
 }
