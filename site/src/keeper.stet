@@ -58,14 +58,15 @@ fn save<R: Owned, E>(deed: pure fn(edit Terrarium) -> R fails E) -> R fails E {
   @saved.change(it => without_opening(edit it, deed))
 }
 
-// These are proved for each deed that's passed, so none can lose a seal or the record by swapping
-// in another terrarium.
+// These are proved for each deed that's passed, so none can lose a seal, the record or the logbook
+// by swapping in another terrarium.
 fn without_opening<R: Owned, E>(
   edit terrarium: Terrarium,
   deed: pure fn(edit Terrarium) -> R fails E,
 ) -> R fails E {
   claim keeps_the_lid_on(old terrarium.jar, terrarium.jar)
   claim terrarium.record >= old terrarium.record
+  claim identical(terrarium.logbook, old terrarium.logbook)
 
   deed(edit terrarium)
 }

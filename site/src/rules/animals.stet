@@ -22,13 +22,14 @@ pub data Death { species: Species, peril: Peril }
 // Who was born in an hour, and who died.
 pub data Turnover { births: List<Species> = [], deaths: List<Death> = [] }
 
+pub spec fn Turnover.gain(self, species: Species) -> Int {
+  @births.count(born => born == species) - @deaths.count(death => death.species == species)
+}
+
 // Whether the births and deaths explain the whole change in each species' numbers.
 pub spec fn accounts_for(turnover: Turnover, before: World, after: World) -> Bool {
   every species: Species {
-    after.population(species)
-      == before.population(species)
-        + turnover.births.count(born => born == species)
-        - turnover.deaths.count(death => death.species == species)
+    after.population(species) == before.population(species) + turnover.gain(species)
   }
 }
 

@@ -32,6 +32,15 @@ spec fn is_best(run: Run, runs: [Run]) -> Bool {
 
 // A run that didn't last a day is dropped.
 pub fn Logbook.file(edit self, run: Run) {
+  spec all = [run] + old @runs
+  claim if run.days == 0 { identical(self, old self) } else { @runs.first() == run }
+  claim every kept in @runs { all.has(kept) }
+
+  // Filing a run never costs one of the eight latest, nor the best.
+  claim every earlier in old @runs {
+    if earlier.number > run.number - 8 or is_best(earlier, all) { @runs.has(earlier) }
+  }
+
   if run.days == 0 { return }
   @runs.insert(0, run)
   best = @best()

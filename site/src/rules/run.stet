@@ -52,6 +52,9 @@ pub fn Run.new(number: Int, jar: Jar) -> Run {
   claim result.number == number and is_up_to_date(result, jar)
   claim if not jar.is_sealed() { result.start is :planted(start) and identical(start, jar) }
   claim if jar.is_sealed() { result.start is :unknown(_) }
+  claim every species: Species {
+    result.tally(species).at_start == jar.world.population(species)
+  }
 
   days = jar.sealed_days()
   Run {
@@ -76,8 +79,20 @@ pub spec fn is_up_to_date(run: Run, jar: Jar) -> Bool {
     and run.tally(:snail).alive() == jar.world.population(:snail)
 }
 
+// Whether two logs are of the same run, with the same beginning.
+pub spec fn began_alike(one: Run, other: Run) -> Bool {
+  one.number == other.number
+    and identical(one.start, other.start)
+    and every species: Species { one.tally(species).at_start == other.tally(species).at_start }
+}
+
 // `jar` has just lived the hour that `news` is from.
 pub fn Run.log_hour(edit self, jar: Jar, news: News) {
+  claim began_alike(old self, self) and @days == jar.sealed_days()
+  claim every species: Species {
+    @tally(species).alive() == old @tally(species).alive() + news.turnover.gain(species)
+  }
+
   @count(news.turnover)
 
   day = Int(jar.seal?.hours else 0).ceil_div(hours_a_day)
@@ -96,6 +111,10 @@ pub fn Run.log_hour(edit self, jar: Jar, news: News) {
 }
 
 fn Run.count(edit self, turnover: Turnover) {
+  claim every species: Species {
+    @tally(species).alive() == old @tally(species).alive() + turnover.gain(species)
+  }
+
   for species in turnover.births { @tallies[Int(species)].born += 1 }
   for death in turnover.deaths { @tallies[Int(death.species)].died[Int(death.peril)] += 1 }
 }

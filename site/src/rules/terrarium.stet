@@ -9,7 +9,8 @@ import ./layout { pane_count }
 import ./logbook { Logbook }
 import ./promises { is_made, is_possible }
 import ./recipes { Recipe }
-import ./run { Run, is_up_to_date }
+import ./run { Run, began_alike, is_up_to_date }
+import ./species { Species }
 import ./tending { Change, Refusal }
 import ./weather { days_a_year, hours_a_day }
 import ./world { has_all_four_kinds }
@@ -31,6 +32,10 @@ pub type Terrarium {
 }
   // Each animal that was sealed in or born since is either alive, or logged as dead.
   claim if @run is some(run) { @jar.is_sealed() and is_up_to_date(run, @jar) }
+  // How a run began is never rewritten.
+  claim every method except [lift_lid] {
+    if old @run is some(was) { @run is some(now) and began_alike(was, now) }
+  }
   // Only the end of a run changes the finished ones.
   claim every method except [lift_lid] { identical(@logbook, old @logbook) }
   // Nothing else can open a sealed jar, or replace it.
@@ -97,6 +102,15 @@ pub fn Terrarium.put_lid_on(edit self, now: Moment) {
     @jar.seal?.hours == 0 and @caught_up_to == now and @clock_lag == 0s
   }
 
+  claim if not old @jar.is_sealed() {
+    @run is some(run)
+      and run.start is :planted(start)
+      and identical(start, old @jar)
+      and every species: Species {
+        run.tally(species).at_start == start.world.population(species)
+      }
+  }
+
   if @jar.is_sealed() { return }
   @run = Run(@logbook.next_number(), @jar)
   @jar.put_lid_on()
@@ -111,6 +125,15 @@ pub fn Terrarium.put_lid_on(edit self, now: Moment) {
 pub fn Terrarium.lift_lid(edit self, days_agreed: Int) {
   claim succeeds == (old @jar.sealed_days() <= days_agreed)
   claim if fails { identical(self, old self) } else { is_only_aired(old @jar, @jar) }
+
+  // A run that has lasted a day is filed just as it stands.
+  claim if succeeds and old @jar.sealed_days() > 0 {
+    @logbook.runs.first() is some(run)
+      and is_up_to_date(run, old @jar)
+      and (old @run is none or old @run == run)
+  } else {
+    identical(@logbook, old @logbook)
+  }
 
   if @jar.sealed_days() > days_agreed { fail Refusal.count_went_up }
   if @run_in_progress() is some(run) {
@@ -167,7 +190,18 @@ spec fn has_lived(hours: Int, before: Terrarium, after: Terrarium) -> Bool {
     }
 }
 
+// What a jar becomes by itself, with no diary or logbook to have a say.
+spec fn left_alone(jar: Jar, hours: Int) -> Jar {
+  if hours <= 0 { jar } else { an_hour_later(left_alone(jar, hours - 1)) }
+}
+
+fn an_hour_later(take jar: Jar) -> Jar {
+  jar.pass_hour()
+  jar
+}
+
 pub fn Terrarium.pass_hours(edit self, hours: Int) {
+  claim if old @jar.is_sealed() { identical(@jar, left_alone(old @jar, hours)) }
   claim if old @jar.is_sealed() {
     has_lived(max(0, hours), old self, self)
   } else {
@@ -178,6 +212,7 @@ pub fn Terrarium.pass_hours(edit self, hours: Int) {
   for lived in 0..hours {
     invariant keeps_the_lid_on(old @jar, @jar) and @record >= old @record
     invariant if has_all_four_kinds(@jar.world) { has_all_four_kinds(old @jar.world) }
+    invariant identical(@jar, left_alone(old @jar, lived))
     invariant has_lived(lived, old self, self) and is_up_to_date(run, @jar)
 
     days_before = @jar.sealed_days()
@@ -215,6 +250,8 @@ pub fn Terrarium.catch_up(edit self, now: Moment) -> Int {
   } else {
     result == 0 and identical(self, old self)
   }
+
+  claim if old @jar.is_sealed() { identical(@jar, left_alone(old @jar, result)) }
 
   // The part of an hour that's left over isn't lost.
   claim if old @jar.is_sealed() {
