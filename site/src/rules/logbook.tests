@@ -1,9 +1,10 @@
 import json
+import ./census { Census, Kind }
 import ./climate { Shade, Sill }
 import ./jar { Jar }
 import ./recipes { Recipe }
 import ./run { Tally }
-import ./tending { Change, Refusal }
+import ./tending { Change, Item, Refusal }
 import ./terrarium { Terrarium }
 
 fn woodland(sill: Sill, shade: Shade) -> Terrarium {
@@ -60,6 +61,35 @@ test "a run reads the same whether it's watched, hurried or lived during an abse
   expect away.run_in_progress()?.losses.size == 3
   expect watched.run_in_progress() == away.run_in_progress()
   expect hurried.run_in_progress() == away.run_in_progress()
+}
+
+type Spoons = Int where 0 <= it <= 17
+
+test "a run's losses are those that an hourly count sees, and its days are the record's" (
+  seed: u32,
+  sill: Sill,
+  shade: Shade,
+  spoons: Spoons,
+) {
+  set_time_limit(120s)
+  var terrarium = Terrarium(:empty, seed, Clock.now())
+  for item in [Item.soil, :moss, :fern, :springtails, :snail] { terrarium.tend(:add(item, none)) }
+  for _ in 0..spoons { terrarium.tend(:add(:water, none)) }
+  terrarium.move_to(sill)
+  terrarium.shade(shade)
+  terrarium.put_lid_on(Clock.now())
+
+  var seen = List<(Kind, Int)>()
+  for hour in 0..40 * 24 {
+    before = Census(terrarium.jar.world)
+    terrarium.pass_hours(1)
+    for kind in Census(terrarium.jar.world).lost_since(before) { seen.push((kind, hour / 24 + 1)) }
+  }
+
+  run = terrarium.run_in_progress() else panic("the lid is on")
+  expect run.losses.size == seen.size and run.losses.all(loss => seen.has((loss.kind, loss.day)))
+  expect run.losses.map(loss => loss.day) == seen.map(((_, day)) => day)
+  expect run.full_days == terrarium.record
 }
 
 test "a run is filed as it stood, and outlasts a new jar" {
