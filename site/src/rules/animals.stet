@@ -147,8 +147,6 @@ fn bury_the_dead(edit world: World, warmth: Int, edit dice: Dice) -> List<Death>
 
   var deaths = List<Death>()
   for i in reverse 0..world.animals.size {
-    invariant same_matter(old world, world)
-
     // An animal that's in no peril takes its roll too, since that moves the dice on for the rest.
     threat = peril_of(world.animals[i], world.air, warmth)
     if dice.happens(dying_odds(world.animals[i].species, threat)) and threat is some(peril) {

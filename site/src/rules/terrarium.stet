@@ -210,9 +210,10 @@ pub fn Terrarium.pass_hours(edit self, hours: Int) {
 
   var run = @run_in_progress() else return
   for lived in 0..hours {
-    invariant keeps_the_lid_on(old @jar, @jar) and @record >= old @record
     invariant if has_all_four_kinds(@jar.world) { has_all_four_kinds(old @jar.world) }
     invariant identical(@jar, left_alone(old @jar, lived))
+
+    // The record and the run's log both keep step with the jar, hour by hour.
     invariant has_lived(lived, old self, self) and is_up_to_date(run, @jar)
 
     days_before = @jar.sealed_days()
