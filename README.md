@@ -79,9 +79,9 @@ about the page relies on Stet's experimental model of pages.
   the sill, or the oxygen, counting what's in carbon dioxide. That covers hurried hours, absences
   and every other change that the page saves. The ledgers' rows add up to the totals. That each
   row has the right stock is only tested.
-- **Only Lift the lid opens a sealed jar, and New jar can't replace one.** Each acts only after a
-  yes, and the lid stays on if the count has gone past the one that was agreed to. What the question
-  says, including that count, is only tested.
+- **Only Lift the lid opens a sealed jar, and neither New jar nor Plant it again can replace one.**
+  Each acts only after a yes, and the lid stays on if the count has gone past the one that was
+  agreed to. What the question says, including that count, is only tested.
 - **Lifting the lid resets the count, lets in the room's air, and changes nothing else in the jar.**
   Turning and shading change only the turn and the shade.
 - **Any addition or removal is an opening.** It's refused until the lid has been lifted, and leaves
@@ -100,6 +100,16 @@ about the page relies on Stet's experimental model of pages.
   four kinds are alive. A sealed jar that has lost a kind never has all four again, and no later
   absence or hurried stretch raises the record. That it stops on the very day of the loss, within
   one such stretch, is only tested.
+- **In every run, each animal kind's number at sealing, plus its births, less its deaths, is the
+  number alive,** or alive at the lifting. A run from an older save counts from when its log began.
+  That no birth and death are both missed, and each death's cause, are only tested.
+- **Plant it again brings back exactly the jar that the lid went on,** with the lid off and an empty
+  diary. What a sealed jar becomes depends only on that jar and the hours, however they pass, so
+  one that's turned and shaded alike lives the same life. That the save reads back the same jar,
+  and that the button asks for the right run, are only tested.
+- **Only lifting the lid changes the finished runs.** It files a run that has lasted a day just as
+  it stands, and drops a shorter one. Filing never costs one of the last eight numbers, nor the
+  best. That the numbers go up by one, and that older runs are let go, are only tested.
 - **Animals move toward what they need, by their immediate surroundings alone.**
   - Each hour, a roll of the dice against its species' odds decides whether an animal walks. If so,
     it picks the best patch from among its own and those that touch it. After six hours of thirst
@@ -119,14 +129,18 @@ about the page relies on Stet's experimental model of pages.
 These are **checked as the page runs**:
 
 - A save is refused if its totals don't match its seal, or if its animals are too many or share an
-  id. One whose seal or record was edited to suit can't be told from a true one.
+  id, or if the births and deaths of the run in progress don't add up. One whose seal, record or
+  logbook was edited to suit can't be told from a true one.
 - No stock goes below zero or above a billion units.
 
 These are **only tested**:
 
 - that drips make damp and dry neighborhoods, and that turning the jar swaps them
 - how plants grow, animals feed and breed, and leaves rot, and that a good jar outlasts a bad one
-- the advice, the diary, saving, and two tabs at once
+- that jars live just as they did before there was a logbook, on four jars of 200 days each
+- a run's losses, with their days and causes, and the days that all four kinds lasted, and that
+  those read the same however the hours passed
+- the advice, the notices, the diary, saving, older saves, and two tabs at once
 - what the page shows: its figures, lists, trend lines and moisture map, and on the canvas the
   soil's dampness, the moss and the mist. The rest of the picture was checked by eye.
 
@@ -138,6 +152,9 @@ Other things that you might notice:
 - Every tab shows the same jar, and each one that's visible hurries it along at its own pace.
 - If two tabs save within a few milliseconds, the browser may lose one's change, and a browser
   that's killed may lose its last minute of saves. No proof covers those.
+- A full logbook makes the save about 150 KB, and adds a few milliseconds to each. The time lapse
+  keeps its pace, which was measured by hand.
+- A tab that still has the page from before the logbook drops the logbook when it next saves.
 - The jar has room for four scoops each of gravel and soil.
 - Living things hold carbon but no water. A lone animal can breed.
 
@@ -148,8 +165,9 @@ Other things that you might notice:
 | rules/ | The jar and its ecology, as plain functions with their claims. Start at jar.stet and nature.stet |
 | keeper.stet | The page's state, its clock, and all that a person can do |
 | paint/ | The picture on the canvas. Start at scene.stet |
-| views/ | The canvas's gestures, and the notebook beside it |
+| views/ | The canvas's gestures, the notebook beside it, and the logbook |
 
 It uses Stet's look, icons, dialog, toasts, tabs and tooltips. It leaves out extra/data_table, since
-the census and the ledgers are charts' legends with nothing to sort, and widgets/shortcuts, since
-its only keys belong to the canvas while that has the focus.
+the census and the ledgers are charts' legends with nothing to sort, and each run in the logbook is
+a short story in a fixed order. It leaves out widgets/shortcuts, since its only keys belong to the
+canvas while that has the focus.
