@@ -22,6 +22,8 @@ It's a web page written in Stet, and Stet's pages are experimental. It has been 
 5. **Read the logbook, and try again.** It says what each run lost, and why. Plant a run again, and
    change one thing.
 
+If your hand slips, press **Undo**, or Ctrl+Z or Cmd+Z.
+
 Left alone, the woodland usually loses one of its four kinds within a year. With a brighter sill
 and some care, it can keep them all for years.
 
@@ -68,7 +70,31 @@ The owner has settled these:
   unknown too, and count as none toward the best.
 - **While a kind is missing, the verdict names it and says that the jar can't raise the record,**
   and then gives the most urgent trouble. Stale air with no shade left to remove comes before any
-  other, and the advice says that it takes an opening.
+  other, and the advice says that it takes an opening. Having no plants or no animals gets advice
+  but no heading, since the missing kinds have just been named.
+
+## Undo
+
+- **A step is an addition, a removal, a turn, or a change of shade or sill.** Undo takes back the
+  latest, and then the one before, up to ten. There's no redo. The keys do nothing while a question
+  or the logbook is open.
+- **One whole drag is one turn,** even if it's interrupted. A key that's pressed during a drag
+  splits it in two.
+- **A step that's refused or changes nothing doesn't count,** and nor does a drag that ends where it
+  began.
+- **New jar and Plant it again leave nothing to undo,** in any tab. Otherwise each tab has its own
+  steps, which last until it's reloaded.
+
+The ticket doesn't say which steps can't be taken back, so these follow from the lid's rules:
+
+- **Undo never opens the jar, and never turns back time.** Putting the lid on and lifting it aren't
+  steps, and the steps outlast both. A turn or a shade is taken back from now on, lid on or off.
+- **An addition, a removal or a change of sill can't be undone while the lid is on.**
+- **An addition or a removal can't be undone once the jar has lived an hour since,** even after the
+  lid is lifted. The page gives that reason first, so that nobody lifts the lid in vain.
+- **Undo never takes back another tab's work.** A step can't be undone while another tab has left
+  the same thing otherwise: the contents, the turn, the shade or the sill.
+- **A step that can't be taken back stays next,** so Undo doesn't reach past it. A notice says why.
 
 ## The rules that it keeps
 
