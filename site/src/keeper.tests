@@ -113,7 +113,7 @@ test "a year away is lived through, and its losses are told" {
   tab = return_to(woodland_after(0, sill: :north, shade: :linen, absence: 24h * 365))
   expect days_shown(tab) == "365"
   expect tab.has_text(css(".toast"), "The last springtail died of stale air.")
-  expect tab.has_text(css(".verdict"), "There are no animals.")
+  expect tab.has_text(css(".verdict"), "A world needs animals to clear up its fallen leaves.")
 }
 
 test "one notice tells of an absence and its losses, in order" {

@@ -10,7 +10,7 @@ import ./world { World }
 // The most urgent come first.
 pub table Trouble | title: Str                   | advice: Str {
   no_plants       | "There are no plants"        | "A world needs moss or ferns to make its oxygen."
-  no_animals      | "There are no animals"       | "A world needs them to clear up its fallen leaves."
+  no_animals      | "There are no animals"       | "A world needs animals to clear up its fallen leaves."
   stale_air       | "The air is going stale"     | "Plants need more light to keep up with the breathing."
   overheated      | "The sun is scorching"       | "Thicker shade would cool the jar."
   parched         | "The soil is too dry"        | "Only more water will mend that."
@@ -25,7 +25,7 @@ pub fn troubles_of(jar: Jar) -> List<Trouble> {
   Trouble.all.filter(trouble => trouble.afflicts(jar))
 }
 
-pub data Warning { title: Text, advice: Text }
+pub data Warning { title: Text?, advice: Text }
 
 // The most urgent trouble, and what to do about it. The usual advice on stale air is no use once
 // the shade is off.
@@ -37,7 +37,11 @@ pub fn warning_of(troubles: [Trouble], shade: Shade) -> Warning? {
     }
   }
 
-  troubles.first().map(trouble => Warning { title: trouble.title, advice: trouble.advice })
+  trouble = try troubles.first()
+
+  // The verdict has already named the kinds that are missing.
+  is_named = trouble is :no_plants | :no_animals
+  Warning { title: if is_named { none } else { trouble.title }, advice: trouble.advice }
 }
 
 // The warning comes a little before the snails start to suffocate.

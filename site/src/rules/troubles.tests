@@ -54,5 +54,6 @@ test "mold is spreading once it harms three patches" {
 test "stale air with no shade is told even when there are no plants" {
   troubles = [Trouble.no_plants, :stale_air]
   expect warning_of(troubles, :bare)?.title == "The air is going stale"
-  expect warning_of(troubles, :lace)?.title == "There are no plants"
+  expect warning_of(troubles, :lace)
+    == Warning { title: none, advice: "A world needs moss or ferns to make its oxygen." }
 }

@@ -93,7 +93,7 @@ pub view Verdict() {
       <span class="lack">"{lack}, so this jar can't raise the record. "</span>
     }
     if @warning is some(warning) {
-      <strong>"{warning.title}. "</strong>
+      if warning.title is some(title) { <strong>"{title}. "</strong> }
       {warning.advice}
     } else if not @is_troubled and keeper.jar.is_sealed() {
       <strong>"Nothing needs doing. "</strong>

@@ -1,5 +1,5 @@
 import test_tabs { BrowserTab, css }
-import ../helpers { first_visit, return_to, terrarium_of }
+import ../helpers { first_visit, return_to, terrarium_of, woodland_after }
 import ../rules/jar { Jar }
 import ../rules/recipes { Recipe }
 
@@ -29,6 +29,28 @@ test "a trouble is still told beside a missing kind" {
   expect verdict(tab)
     == "There are no springtails, so this jar can't raise the record. "
       + "The soil is waterlogged. Ferns drown unless there's gravel to drain into."
+}
+
+test "a jar with no animals isn't told so twice, and a small phone's turn buttons stay clear" {
+  tab = return_to(woodland_after(120, sill: :north, shade: :linen))
+  expect verdict(tab)
+    == "There are no ferns, springtails or snails, so this jar can't raise the record. "
+      + "A world needs animals to clear up its fallen leaves."
+
+  for (width, height) in [(375, 667), (360, 640)] {
+    tab.resize(width, height)
+    expect tab.bounding_box("Half turn").y + tab.bounding_box("Half turn").height
+      <= tab.bounding_box(css("footer")).y
+  }
+}
+
+test "a jar with no plants isn't told so twice" {
+  tab = first_visit()
+  tab.click("Empty jar")
+  tab.click("Start over")
+  expect verdict(tab)
+    == "There's no moss, and no ferns, springtails or snails, so this jar can't raise the record. "
+      + "A world needs moss or ferns to make its oxygen."
 }
 
 test "stale air takes an opening once there's no shade to remove" {
