@@ -115,6 +115,13 @@ pub fn Jar.tend(edit self, change: Change) {
   @world = World { ..tended, air: @world.air }
 }
 
+// Gives an open jar the contents that it had earlier.
+pub fn Jar.put_back(edit self, earlier: Jar) {
+  proved require not @is_sealed()
+
+  @world = earlier.world
+}
+
 // Time stands still while the lid is off, so there's no hurry over planting.
 pub fn Jar.pass_hour(edit self) -> ignorable News {
   claim same_matter(old @world, @world)

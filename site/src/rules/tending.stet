@@ -20,6 +20,9 @@ pub table Refusal | reason: Str {
   count_went_up   | "The count has gone up since you were asked, so the lid is still on."
   run_gone        | "That run is no longer in the logbook."
   start_unknown   | "That run's start is unknown, so it can't be planted again."
+  sealed_since    | "That can't be undone while the lid is on."
+  lived_since     | "That can't be undone, because the jar has lived on since then."
+  changed_since   | "That can't be undone, because the jar has since been changed in another tab."
 }
 
 // These two are for each patch.

@@ -11,6 +11,7 @@ import ./promises { is_made, is_possible }
 import ./recipes { Recipe }
 import ./run { Run, began_alike, is_up_to_date }
 import ./species { Species }
+import ./step { Planting, Step }
 import ./tending { Change, Refusal }
 import ./weather { days_a_year, hours_a_day }
 import ./world { has_all_four_kinds }
@@ -21,6 +22,7 @@ const longest_absence = days_a_year * hours_a_day
 // `record` is the most sealed days that any jar has had with all four kinds alive. The jar has
 // lived through real time up to `caught_up_to`, and `clock_lag` is how far the clock has been put
 // back behind that. `run` is the one in progress, and `logbook` has those that are finished.
+// `jars_replaced` counts each New jar and Plant it again.
 pub type Terrarium {
   pub readonly jar: Jar,
   caught_up_to: Moment,
@@ -29,6 +31,7 @@ pub type Terrarium {
   pub readonly record: Int = 0,
   run: Run? = none,
   pub readonly logbook: Logbook = Logbook {},
+  jars_replaced: Int = 0,
 }
   // Each animal that was sealed in or born since is either alive, or logged as dead.
   claim if @run is some(run) { @jar.is_sealed() and is_up_to_date(run, @jar) }
@@ -65,6 +68,8 @@ pub fn Terrarium.run_in_progress(self) -> Run? {
   @run else Run(@logbook.next_number(), @jar)
 }
 
+pub fn Terrarium.planting(self) -> Planting { Planting { number: @jars_replaced, seed: @jar.seed } }
+
 pub fn Terrarium.start_over(edit self, recipe: Recipe, seed: u32) {
   claim succeeds == not old @jar.is_sealed()
   claim if fails { identical(self, old self) } else { not @jar.is_sealed() }
@@ -72,6 +77,7 @@ pub fn Terrarium.start_over(edit self, recipe: Recipe, seed: u32) {
   if @jar.is_sealed() { fail Refusal.lid_on }
   @jar = Jar(recipe.world(), seed)
   @diary = Diary {}
+  @jars_replaced += 1
 }
 
 // Brings back a finished run's jar, as it stood when its lid went on.
@@ -92,6 +98,7 @@ pub fn Terrarium.plant_again(edit self, number: Int) {
   :planted(start) = run.start else fail Refusal.start_unknown
   @jar = start
   @diary = Diary {}
+  @jars_replaced += 1
 }
 
 pub fn Terrarium.put_lid_on(edit self, now: Moment) {
@@ -146,7 +153,7 @@ pub fn Terrarium.lift_lid(edit self, days_agreed: Int) {
 }
 
 // This would open a sealed jar without asking, so it's refused until the lid has been lifted.
-pub fn Terrarium.tend(edit self, change: Change) {
+pub fn Terrarium.tend(edit self, change: Change) -> ignorable Step {
   claim succeeds == (not old @jar.is_sealed() and is_possible(change, old @jar.world))
   claim if fails {
     identical(self, old self)
@@ -155,27 +162,63 @@ pub fn Terrarium.tend(edit self, change: Change) {
   }
 
   if @jar.is_sealed() { fail Refusal.lid_on }
+  before = @jar
   @jar.tend(change)
+  Step { planting: @planting(), act: :tended(change, before, @jar) }
 }
 
-pub fn Terrarium.turn(edit self, panes: Int) {
+pub fn Terrarium.turn(edit self, panes: Int) -> ignorable Step {
   claim is_only_set_to(Setting { ..old @jar.setting, turn: @jar.setting.turn }, old @jar, @jar)
   claim (old @jar.setting.turn + panes - @jar.setting.turn) % pane_count == 0
 
+  before = @jar.setting.turn
   @jar.turn(panes)
+  Step { planting: @planting(), act: :turned(before, @jar.setting.turn) }
 }
 
-pub fn Terrarium.shade(edit self, shade: Shade) {
+pub fn Terrarium.shade(edit self, shade: Shade) -> ignorable Step {
   claim is_only_set_to(Setting { ..old @jar.setting, shade }, old @jar, @jar)
 
+  before = @jar.setting.shade
   @jar.shade(shade)
+  Step { planting: @planting(), act: :shaded(before, @jar.setting.shade) }
 }
 
-pub fn Terrarium.move_to(edit self, sill: Sill) {
+pub fn Terrarium.move_to(edit self, sill: Sill) -> ignorable Step {
   claim is_only_set_to(Setting { ..old @jar.setting, sill: @jar.setting.sill }, old @jar, @jar)
   claim @jar.is_sealed() or @jar.setting.sill == sill
 
+  before = @jar.setting.sill
   @jar.move_to(sill)
+  Step { planting: @planting(), act: :moved(before, @jar.setting.sill) }
+}
+
+// Puts back only what the step changed, and only if that's still as the step left it. So it turns
+// back no time, and erases nothing that was done in another tab.
+pub fn Terrarium.undo(edit self, step: Step) {
+  if step.planting != @planting() { fail Refusal.changed_since }
+  match step.act {
+    :tended(_, before, after) => {
+      // This comes first, since lifting the lid wouldn't help.
+      if @jar.hour != after.hour { fail Refusal.lived_since }
+      if @jar.is_sealed() { fail Refusal.sealed_since }
+      if @jar.world != after.world { fail Refusal.changed_since }
+      @jar.put_back(before)
+    }
+    :turned(before, after) => {
+      if @jar.setting.turn != after { fail Refusal.changed_since }
+      @jar.turn(before - after)
+    }
+    :shaded(before, after) => {
+      if @jar.setting.shade != after { fail Refusal.changed_since }
+      @jar.shade(before)
+    }
+    :moved(before, after) => {
+      if @jar.setting.sill != after { fail Refusal.changed_since }
+      if @jar.is_sealed() { fail Refusal.sealed_since }
+      @jar.move_to(before)
+    }
+  }
 }
 
 // Whether a sealed jar has lived just this many hours, and the record has kept step with it.

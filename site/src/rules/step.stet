@@ -1,0 +1,17 @@
+// One thing that a keeper has done to a jar, with all that it takes to undo it.
+import ./climate { Shade, Sill }
+import ./jar { Jar }
+import ./layout { Pane }
+import ./tending { Change }
+
+// Tells a jar from those that it replaced, even one that was planted from the same run. `number` is
+// how many jars came before it.
+pub data Planting { number: Int, seed: u32 }
+
+pub type Act =
+  | tended(change: Change, before: Jar, after: Jar)
+  | turned(before: Pane, after: Pane)
+  | shaded(before: Shade, after: Shade)
+  | moved(before: Sill, after: Sill)
+
+pub data Step { planting: Planting, act: Act }
