@@ -86,8 +86,8 @@ h2 { font: 700 1.15rem / 1.3 var(--font-heading) }
 
 dialog.logbook { padding-top: 0; background: var(--paper); scroll-padding-top: 4rem }
 
-/* Notices stay over the picture, clear of the notebook's controls. */
-.toasts { --toasts-inset: auto 27rem 2.5rem auto; max-width: calc(100vw - 27.5rem) }
+/* Notices stay over the picture, clear of Undo and of the notebook's controls. */
+.toasts { --toasts-inset: auto 27rem 5.75rem auto; max-width: calc(100vw - 27.5rem) }
 
 /* Each thing in the jar has one color, wherever the notebook mentions it. */
 .swatch {
@@ -113,7 +113,18 @@ dialog.logbook { padding-top: 0; background: var(--paper); scroll-padding-top: 4
   html { scroll-padding-top: 48dvh }
   .page { display: block; min-height: 100dvh }
   .stage { height: 46dvh }
-  .toasts { --toasts-inset: auto 1rem calc(54dvh + 0.25rem) 1rem; width: auto; max-width: none }
+  .toasts { --toasts-inset: auto 1rem calc(54dvh + 5.75rem) 1rem; width: auto; max-width: none }
   .notebook { padding-inline: 1rem }
   dialog.logbook { width: 100%; max-width: none; padding-inline: 1rem }
+}
+
+/* On a phone that's on its side, the help makes way for Undo, so that the ground stays clear. */
+@media (max-width: 58rem) and (orientation: landscape) {
+  .stage { --undo-bottom: 0.4rem }
+  #stage-help { inset-inline: 0.3rem 5.6rem }
+}
+
+/* A small phone on its side has no room for a notice above Undo. */
+@media (max-width: 40rem) and (orientation: landscape) {
+  .toasts { --toasts-inset: auto 5.75rem calc(54dvh + 0.25rem) 1rem }
 }

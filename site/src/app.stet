@@ -24,6 +24,7 @@ claim never uses Storage.set except [keeper.save, keeper.lift_lid, keeper.set_pa
 // What a person does takes effect now, and never reaches back into time that they were away.
 claim before Terrarium.turn(_, _) { keeper.catch_up() called }
 claim before Terrarium.shade(_, _) { keeper.catch_up() called }
+claim before Terrarium.undo(_, _) { keeper.catch_up() called }
 claim before Terrarium.lift_lid(_, _) { keeper.catch_up() called }
 
 view Page() {

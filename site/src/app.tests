@@ -60,7 +60,8 @@ test "at any size, the notice of an absence with four losses is on the screen an
     tab.resize(width, height)
     notice = tab.bounding_box(css(".toast"))
     expect notice.x >= 0.0 and notice.y >= 0.0 and notice.x + notice.width <= F64(width)
-    expect not tab.bounding_boxes(css(".notebook button")).any(control => control.overlaps(notice))
+    controls = tab.bounding_boxes(css(".notebook button, .undo"))
+    expect not controls.any(control => control.overlaps(notice))
   }
 }
 

@@ -1,11 +1,12 @@
 // The page's state, and all that a person can do to it. The saved terrarium is the only copy, so
-// every tab shows the same jar.
+// every tab shows the same jar. Only the steps to undo are a tab's own.
 import storage
 import widgets/dialog
 import widgets/toasts
 import ./rules/census { Census }
 import ./rules/climate { Shade, Sill }
 import ./rules/diary { obituary }
+import ./rules/history { History }
 import ./rules/jar { keeps_the_lid_on }
 import ./rules/recipes { Recipe }
 import ./rules/tending { Change }
@@ -45,10 +46,13 @@ pub live logbook = @saved.value.logbook
 pub live is_save_unreadable = @saved.is_unreadable
 pub live has_saving_failed = @saved.has_failed
 
+var history = History()
+pub live latest_step = @history.latest(@saved.value.planting())
+
 fn new_seed() -> u32 { u32(Random.below(1 << 32)) }
 
 // The device may have only just woken, so the jar first lives through any time that it has missed.
-fn look_after<E>(deed: pure fn(edit Terrarium) fails E) fails E {
+fn look_after<R: Owned, E>(deed: pure fn(edit Terrarium) -> R fails E) -> R fails E {
   catch_up()
   save(deed)
 }
@@ -72,10 +76,10 @@ fn without_opening<R: Owned, E>(
 }
 
 pub fn tend(change: Change) {
-  look_after(it => it.tend(change)) catch refusal { toasts.show(refusal.reason) }
+  @history.record(look_after(it => it.tend(change))) catch refusal { toasts.show(refusal.reason) }
 }
 
-pub fn move_to(sill: Sill) { look_after(it => it.move_to(sill)) }
+pub fn move_to(sill: Sill) { @history.record(look_after(it => it.move_to(sill))) }
 
 pub action ask_to_start_over(recipe: Recipe) {
   skip if running
@@ -118,9 +122,19 @@ pub fn plant_again(number: Int) -> Bool {
   true
 }
 
-pub fn turn(panes: Int) { look_after(it => it.turn(panes)) }
+pub fn turn(panes: Int) { @history.record(look_after(it => it.turn(panes))) }
 
-pub fn shade(choice: Shade) { look_after(it => it.shade(choice)) }
+pub fn shade(choice: Shade) { @history.record(look_after(it => it.shade(choice))) }
+
+pub fn undo() {
+  step = @latest_step else return
+  look_after(it => it.undo(step)) catch refusal {
+    toasts.show(refusal.reason)
+    return
+  }
+
+  @history.drop_latest()
+}
 
 pub fn handle_lid() {
   if @jar.is_sealed() { ask_to_lift_lid() } else { put_lid_on() }

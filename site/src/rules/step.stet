@@ -15,3 +15,22 @@ pub type Act =
   | moved(before: Sill, after: Sill)
 
 pub data Step { planting: Planting, act: Act }
+
+pub fn Step.changed_nothing(self) -> Bool {
+  match @act {
+    :tended(_, before, after) => before == after
+    :turned(before, after) => before == after
+    :shaded(before, after) => before == after
+    :moved(before, after) => before == after
+  }
+}
+
+pub fn Step.in_words(self) -> Text {
+  match @act {
+    :tended(:add(item, _), _, _) => "add {item.name}"
+    :tended(:remove(item, _), _, _) => "remove {item.name}"
+    :turned(_, _) => "turn"
+    :shaded(_, _) => "change shade"
+    :moved(_, _) => "change sill"
+  }
+}

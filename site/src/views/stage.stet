@@ -9,6 +9,7 @@ import ../rules/census { Census }
 import ../rules/layout { Spot, degrees_per_pane, patch_count }
 import ./close_up { CloseUp }
 import ./gesture { Gesture }
+import ./undo { UndoButton }
 
 // A sharper canvas than this costs more than it shows.
 const most_pixel_ratio = 2.0
@@ -116,6 +117,7 @@ pub view Stage() {
       }
       <span class="sr-only">"Or use the arrow keys."</span>
     </p>
+    <UndoButton/>
     if @marked is some(spot) { <CloseUp spot={spot} on.close={@chosen = none}/> }
   </div>
 }
