@@ -124,6 +124,11 @@ pub fn plant_again(number: Int) -> Bool {
 
 pub fn turn(panes: Int) { @history.record(look_after(it => it.turn(panes))) }
 
+// All the turning from one `take_hold` to the next is one step.
+pub fn take_hold() { @history.close_drag() }
+
+pub fn drag(panes: Int) { @history.record_drag(look_after(it => it.turn(panes))) }
+
 pub fn shade(choice: Shade) { @history.record(look_after(it => it.shade(choice))) }
 
 pub fn undo() {

@@ -25,6 +25,13 @@ pub fn Step.changed_nothing(self) -> Bool {
   }
 }
 
+// Two turns as one, unless another tab has turned or replaced the jar between them.
+pub fn Step.followed_by(self, later: Step) -> Step? {
+  (:turned(start, paused), :turned(resumed, end)) = (@act, later.act) else return none
+  if paused != resumed or @planting != later.planting { return none }
+  Step { planting: @planting, act: :turned(start, end) }
+}
+
 pub fn Step.in_words(self) -> Text {
   match @act {
     :tended(:add(item, _), _, _) => "add {item.name}"

@@ -61,7 +61,9 @@ fn point_of(event: PointerEvent) -> Point {
 }
 
 fn press(event: PointerEvent) {
-  if event.button == 0 { @gesture = Gesture(event.id, point_of(event)) }
+  if event.button != 0 { return }
+  @gesture = Gesture(event.id, point_of(event))
+  keeper.take_hold()
 }
 
 fn drag(event: PointerEvent) {
@@ -69,7 +71,7 @@ fn drag(event: PointerEvent) {
   if held.pointer != event.id { return }
   panes = held.move_to(point_of(event))
   @gesture = held
-  if panes != 0 { keeper.turn(panes) }
+  if panes != 0 { keeper.drag(panes) }
 }
 
 fn release(event: PointerEvent) {

@@ -54,6 +54,42 @@ test "a step that's refused, or that changes nothing, doesn't count" {
   expect is_fresh(tab) and has_nothing_to_undo(tab)
 }
 
+// At this size the picture is drawn to scale, and a pane is about 54 wide.
+fn drag_through(tab: BrowserTab, stops: [F64]) {
+  tab.resize(1216, 770)
+  tab.point_at(css("canvas"), 480.0, 547.0)
+  tab.pointer_down()
+  for x in stops { tab.point_at(css("canvas"), x, 547.0) }
+  tab.pointer_up()
+}
+
+test "one whole drag is one turn, and so is each arrow key" {
+  set_time_limit(120s)
+  tab = fresh_woodland()
+  drag_through(tab, [420.0, 370.0, 317.0])
+  for _ in 0..2 { tab.press_in(css("canvas"), "left") }
+  for turn in [5, 4, 3] {
+    expect saved_jar(tab).setting.turn == turn
+    tab.click("Undo: turn")
+  }
+
+  expect is_fresh(tab) and has_nothing_to_undo(tab)
+}
+
+test "two drags are two turns, and one that ends where it began is none" {
+  set_time_limit(120s)
+  tab = fresh_woodland()
+  drag_through(tab, [420.0, 370.0])
+  drag_through(tab, [420.0])
+  drag_through(tab, [370.0, 480.0])
+  for turn in [3, 2] {
+    expect saved_jar(tab).setting.turn == turn
+    tab.click("Undo: turn")
+  }
+
+  expect is_fresh(tab) and has_nothing_to_undo(tab)
+}
+
 test "a turn and a shade are undone with the lid still on" {
   tab = fresh_woodland()
   for control in ["Put the lid on", "Real time", "Linen", "Half turn"] { tab.click(control) }
