@@ -6,6 +6,7 @@ import ./rules/terrarium { Terrarium }
 import ./views/logbook { LogbookButton, LogbookSheet }
 import ./views/readings { Readings }
 import ./views/stage { Stage }
+import ./views/undo { undo_on_shortcut }
 import ./views/vigil { LidButton, Pacing, Record, SealedDays, Shading, Turning, Verdict }
 import ./views/workbench { FreshStarts, Workbench }
 
@@ -28,7 +29,7 @@ claim before Terrarium.undo(_, _) { keeper.catch_up() called }
 claim before Terrarium.lift_lid(_, _) { keeper.catch_up() called }
 
 view Page() {
-  <main class="page">
+  <main class="page" on.keydown={undo_on_shortcut(event)}>
     <Stage/>
     <div class="notebook">
       <SavingProblem/>

@@ -1,5 +1,5 @@
 import json
-import test_tabs { BrowserTab, css, wait }
+import test_tabs { BrowserTab, becomes_true, css, wait }
 import ../helpers { amounts, days_shown, first_visit, return_to, saved_jar, woodland_after }
 import ../rules/climate { Setting }
 import ../rules/jar { Jar }
@@ -25,6 +25,66 @@ test "a snail that's removed by mistake is put back" {
   expect not is_fresh(tab)
   tab.click("Undo: remove snail")
   expect is_fresh(tab) and has_nothing_to_undo(tab)
+}
+
+test "Ctrl+Z and Cmd+Z go back a step at a time, and then do nothing" {
+  set_time_limit(120s)
+  tab = fresh_woodland()
+  keys = each("ctrl+z", "meta+z")
+  for control in ["Remove soil", "South", "Lace", "Add springtails"] { tab.click(control) }
+  for other_keys in ["z", "ctrl+shift+z"] { tab.press(other_keys) }
+  expect amounts(tab) == "2 1 94% 24 3 24 2"
+  for (shown, setting) in [
+    ("2 1 94% 24 3 18 2", Setting { sill: :south, shade: :lace }),
+    ("2 1 94% 24 3 18 2", Setting { sill: :south }),
+    ("2 1 94% 24 3 18 2", Setting {}),
+    ("2 2 66% 24 3 18 2", Setting {}),
+    ("2 2 66% 24 3 18 2", Setting {}),
+  ] {
+    tab.press(keys)
+    expect amounts(tab) == shown and saved_jar(tab).setting == setting
+  }
+
+  expect is_fresh(tab) and has_nothing_to_undo(tab) and tab.count(css(".toast")) == 0
+}
+
+test "the keys do nothing while a question or the logbook is open" {
+  set_time_limit(240s)
+  tab = fresh_woodland()
+  opener = each("Woodland", "Lift the lid", "Logbook")
+  if opener == "Lift the lid" { tab.click("Put the lid on") }
+  tab.click("Half turn")
+  tab.click(opener)
+  tab.press("ctrl+z")
+  expect saved_jar(tab).setting.turn == 12
+  tab.press("escape")
+  tab.press("ctrl+z")
+  expect saved_jar(tab).setting.turn == 0
+}
+
+test "the keys do nothing in a logbook whose focused button another tab has taken away" {
+  var terrarium = woodland_after(1)
+  terrarium.lift_lid(1)
+  tab = return_to(terrarium)
+  for control in ["Half turn", "Logbook"] { tab.click(control) }
+  tab.focus("Plant it again: run 1")
+  terrarium.turn(12)
+  terrarium.put_lid_on(Clock.now())
+  tab.store(:local, "terrarium", json.encode(terrarium))
+  expect becomes_true(5s, () => tab.count(css("dialog:focus-within")) == 0)
+  tab.press("ctrl+z")
+  expect saved_jar(tab).setting.turn == 12
+  tab.click("Close the logbook")
+  tab.press("ctrl+z")
+  expect saved_jar(tab).setting.turn == 0
+}
+
+test "the keys work after the control that had the focus has gone" {
+  tab = fresh_woodland()
+  tab.press_in(css("canvas"), "down")
+  for control in ["Put snail here", "Close"] { tab.click(control) }
+  tab.press("ctrl+z")
+  expect is_fresh(tab)
 }
 
 test "the button names each step in turn, even one that was made on a patch" {
