@@ -11,11 +11,19 @@ pub fn History.new() -> History { History { steps: [] } }
 
 // The step that Undo would take back. Those of an earlier jar are out of its reach.
 pub fn History.latest(self, planting: Planting) -> Step? {
+  claim if result is some(step) { step.planting == planting }
+
   step = if @drag is some(drag) and not drag.changed_nothing() { drag } else { try @steps.last() }
   if step.planting == planting { step } else { none }
 }
 
 pub fn History.record(edit self, step: Step) {
+  claim if step.changed_nothing() {
+    identical(self, old self)
+  } else {
+    @latest(step.planting) == step
+  }
+
   if step.changed_nothing() { return }
   @close_drag()
   @keep(step)

@@ -56,6 +56,11 @@ pub spec fn is_only_set_to(setting: Setting, before: Jar, after: Jar) -> Bool {
   identical(after, Jar { ..before, setting })
 }
 
+// Whether the jar has these contents, with nothing else changed.
+pub spec fn is_only_filled_with(world: World, before: Jar, after: Jar) -> Bool {
+  identical(after, Jar { ..before, world })
+}
+
 pub Jar is Json
 
 pub fn Jar.new(take world: World, seed: u32) -> Jar {
@@ -118,6 +123,7 @@ pub fn Jar.tend(edit self, change: Change) {
 // Gives an open jar the contents that it had earlier.
 pub fn Jar.put_back(edit self, earlier: Jar) {
   proved require not @is_sealed()
+  claim is_only_filled_with(earlier.world, old self, self)
 
   @world = earlier.world
 }

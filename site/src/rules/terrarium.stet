@@ -4,7 +4,7 @@ import time
 import ./census { Census }
 import ./climate { Setting, Shade, Sill }
 import ./diary { Diary }
-import ./jar { Jar, is_only_aired, is_only_set_to, keeps_the_lid_on }
+import ./jar { Jar, is_only_aired, is_only_filled_with, is_only_set_to, keeps_the_lid_on }
 import ./layout { pane_count }
 import ./logbook { Logbook }
 import ./promises { is_made, is_possible }
@@ -46,6 +46,9 @@ pub type Terrarium {
   // The record never falls, and only time can raise it.
   claim every method { @record >= old @record }
   claim every method except [pass_hours, catch_up] { @record == old @record }
+  // A jar's number is never used again, so no step outlasts its jar.
+  claim every method except [start_over, plant_again] { @planting() == old @planting() }
+  claim every method { @jars_replaced >= old @jars_replaced }
   // Nothing else gains or loses real time, so hurried hours come on top of real ones.
   claim every method except [put_lid_on, catch_up] {
     @caught_up_to == old @caught_up_to and @clock_lag == old @clock_lag
@@ -73,6 +76,7 @@ pub fn Terrarium.planting(self) -> Planting { Planting { number: @jars_replaced,
 pub fn Terrarium.start_over(edit self, recipe: Recipe, seed: u32) {
   claim succeeds == not old @jar.is_sealed()
   claim if fails { identical(self, old self) } else { not @jar.is_sealed() }
+  claim if succeeds { @planting().number > old @planting().number }
 
   if @jar.is_sealed() { fail Refusal.lid_on }
   @jar = Jar(recipe.world(), seed)
@@ -92,6 +96,7 @@ pub fn Terrarium.plant_again(edit self, number: Int) {
   }
 
   claim if succeeds { not @jar.is_sealed() and @diary == Diary {} }
+  claim if succeeds { @planting().number > old @planting().number }
 
   if @jar.is_sealed() { fail Refusal.lid_on }
   run = @logbook.find(number) else fail Refusal.run_gone
@@ -152,8 +157,28 @@ pub fn Terrarium.lift_lid(edit self, days_agreed: Int) {
   @jar.lift_lid()
 }
 
+// Whether `step` is all that has happened between the two.
+spec fn is_step_between(step: Step, before: Terrarium, after: Terrarium) -> Bool {
+  (was, now) = (before.jar, after.jar)
+  step.planting == before.planting() and differs_only_in_jar(before, after) and match step.act {
+    :tended(_, from, to) =>
+      identical(from, was) and identical(to, now) and is_only_filled_with(now.world, was, now)
+    :turned(from, to) =>
+      from == was.setting.turn and is_only_set_to(Setting { ..was.setting, turn: to }, was, now)
+    :shaded(from, to) =>
+      from == was.setting.shade and is_only_set_to(Setting { ..was.setting, shade: to }, was, now)
+    :moved(from, to) =>
+      from == was.setting.sill and is_only_set_to(Setting { ..was.setting, sill: to }, was, now)
+  }
+}
+
+spec fn differs_only_in_jar(before: Terrarium, after: Terrarium) -> Bool {
+  identical(after, Terrarium { ..before, jar: after.jar })
+}
+
 // This would open a sealed jar without asking, so it's refused until the lid has been lifted.
 pub fn Terrarium.tend(edit self, change: Change) -> ignorable Step {
+  claim if succeeds { is_step_between(result, old self, self) }
   claim succeeds == (not old @jar.is_sealed() and is_possible(change, old @jar.world))
   claim if fails {
     identical(self, old self)
@@ -168,6 +193,7 @@ pub fn Terrarium.tend(edit self, change: Change) -> ignorable Step {
 }
 
 pub fn Terrarium.turn(edit self, panes: Int) -> ignorable Step {
+  claim is_step_between(result, old self, self)
   claim is_only_set_to(Setting { ..old @jar.setting, turn: @jar.setting.turn }, old @jar, @jar)
   claim (old @jar.setting.turn + panes - @jar.setting.turn) % pane_count == 0
 
@@ -177,6 +203,7 @@ pub fn Terrarium.turn(edit self, panes: Int) -> ignorable Step {
 }
 
 pub fn Terrarium.shade(edit self, shade: Shade) -> ignorable Step {
+  claim is_step_between(result, old self, self)
   claim is_only_set_to(Setting { ..old @jar.setting, shade }, old @jar, @jar)
 
   before = @jar.setting.shade
@@ -185,6 +212,7 @@ pub fn Terrarium.shade(edit self, shade: Shade) -> ignorable Step {
 }
 
 pub fn Terrarium.move_to(edit self, sill: Sill) -> ignorable Step {
+  claim is_step_between(result, old self, self)
   claim is_only_set_to(Setting { ..old @jar.setting, sill: @jar.setting.sill }, old @jar, @jar)
   claim @jar.is_sealed() or @jar.setting.sill == sill
 
@@ -196,6 +224,39 @@ pub fn Terrarium.move_to(edit self, sill: Sill) -> ignorable Step {
 // Puts back only what the step changed, and only if that's still as the step left it. So it turns
 // back no time, and erases nothing that was done in another tab.
 pub fn Terrarium.undo(edit self, step: Step) {
+  // With the lid off, a step followed by Undo leaves everything exactly as it was.
+  claim every earlier: Terrarium {
+    if is_step_between(step, earlier, old self) and not earlier.jar.is_sealed() {
+      succeeds and identical(self, earlier)
+    }
+  }
+
+  // Whatever has happened since, Undo costs no time and no count, and rewrites no diary or log.
+  claim @jar.hour == old @jar.hour and @jar.seal == old @jar.seal
+  claim differs_only_in_jar(old self, self)
+  claim if old @jar.is_sealed() { identical(@jar.world, old @jar.world) }
+
+  spec was = old @jar
+  claim succeeds
+    == (step.planting == old @planting() and match step.act {
+      :tended(_, _, after) =>
+        not was.is_sealed() and was.hour == after.hour and was.world == after.world
+      :turned(_, after) => was.setting.turn == after
+      :shaded(_, after) => was.setting.shade == after
+      :moved(_, after) => not was.is_sealed() and was.setting.sill == after
+    })
+
+  claim if fails {
+    identical(self, old self)
+  } else {
+    match step.act {
+      :tended(_, before, _) => is_only_filled_with(before.world, was, @jar)
+      :turned(turn, _) => is_only_set_to(Setting { ..was.setting, turn }, was, @jar)
+      :shaded(shade, _) => is_only_set_to(Setting { ..was.setting, shade }, was, @jar)
+      :moved(sill, _) => is_only_set_to(Setting { ..was.setting, sill }, was, @jar)
+    }
+  }
+
   if step.planting != @planting() { fail Refusal.changed_since }
   match step.act {
     :tended(_, before, after) => {
