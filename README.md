@@ -22,7 +22,7 @@ It's a web page written in Stet, and Stet's pages are experimental. It has been 
 5. **Read the logbook, and try again.** It says what each run lost, and why. Plant a run again, and
    change one thing.
 
-If your hand slips, press **Undo**, or Ctrl+Z or Cmd+Z.
+If your hand slips, press **Undo** in the corner of the picture, or Ctrl+Z or Cmd+Z.
 
 Left alone, the woodland usually loses one of its four kinds within a year. With a brighter sill
 and some care, it can keep them all for years.
@@ -120,8 +120,15 @@ about the page relies on Stet's experimental model of pages.
   hour of an absence, up to a year. Spare minutes are carried over, and a clock that's put back
   and then right again counts no hour twice. That time goes on while the clock is behind, and that
   the page passes in the right time and hurries at the right pace, are only tested.
-- **The page catches up with the clock before it turns, shades or opens the jar.** That this keeps
-  a change from reaching back into an absence is only tested.
+- **The page catches up with the clock before it turns, shades or opens the jar, or undoes a step.**
+  That this keeps a change from reaching back into an absence is only tested.
+- **With the lid off, taking back the step just made leaves the jar exactly as it was,** and the
+  diary, the record and the logbook too. That Undo picks the right step, keeps ten, and joins a
+  drag into one, is only tested.
+- **Undo never opens the jar, changes its hour or its count, or touches a sealed jar's contents.**
+  It puts back only what the step changed: the contents, the turn, the shade or the sill. It's
+  refused just in the cases under Undo above, and then changes nothing. No step from before a New
+  jar or a Plant it again can be taken back. The reason given is only tested.
 - **The record never falls, and never rises past the count.** It keeps up with the count while all
   four kinds are alive. A sealed jar that has lost a kind never has all four again, and no later
   absence or hurried stretch raises the record. That it stops on the very day of the loss, within
@@ -163,10 +170,10 @@ These are **only tested**:
 
 - that drips make damp and dry neighborhoods, and that turning the jar swaps them
 - how plants grow, animals feed and breed, and leaves rot, and that a good jar outlasts a bad one
-- that jars live just as they did before there was a logbook, on four jars of 200 days each
+- that jars live just as they did before there was a logbook or Undo, on four jars of 200 days each
 - a run's losses, with their days and causes, and the days that all four kinds lasted, and that
   those read the same however the hours passed
-- the advice, the notices, the diary, saving, older saves, and two tabs at once
+- the advice, the notices, the diary, saving, older saves, Undo's button and keys, and two tabs at once
 - what the page shows: its figures, lists, trend lines and moisture map, and on the canvas the
   soil's dampness, the moss and the mist. The rest of the picture was checked by eye.
 
@@ -181,6 +188,8 @@ Other things that you might notice:
 - A full logbook makes the save about 150 KB, and adds a few milliseconds to each. The time lapse
   keeps its pace, which was measured by hand.
 - A tab that still has the page from before the logbook drops the logbook when it next saves.
+- A tab that still has the page from before Undo drops the save's count of jars. That can cost other
+  tabs their steps, or leave them a step from before a Plant it again.
 - The jar has room for four scoops each of gravel and soil.
 - Living things hold carbon but no water. A lone animal can breed.
 
@@ -191,9 +200,9 @@ Other things that you might notice:
 | rules/ | The jar and its ecology, as plain functions with their claims. Start at jar.stet and nature.stet |
 | keeper.stet | The page's state, its clock, and all that a person can do |
 | paint/ | The picture on the canvas. Start at scene.stet |
-| views/ | The canvas's gestures, the notebook beside it, and the logbook |
+| views/ | The canvas's gestures, Undo, the notebook beside it, and the logbook |
 
-It uses Stet's look, icons, dialog, toasts, tabs and tooltips. It leaves out extra/data_table, since
-the census and the ledgers are charts' legends with nothing to sort, and each run in the logbook is
-a short story in a fixed order. It leaves out widgets/shortcuts, since its only keys belong to the
-canvas while that has the focus.
+It uses Stet's look, icons, dialog, toasts, tabs, tooltips and shortcuts. It leaves out
+extra/data_table, since the census and the ledgers are charts' legends with nothing to sort, and each
+run in the logbook is a short story in a fixed order. It leaves out extra/undo, which brings back a
+whole earlier value: that would rewind a sealed jar's time, and it can't name or refuse a step.
