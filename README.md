@@ -98,51 +98,73 @@ The ticket doesn't say which steps can't be taken back, so these follow from the
 
 ## The rules that it keeps
 
-These are **proved**, for every call that returns. That none panics is only tested. What they say
-about the page relies on Stet's experimental model of pages.
+These are **proved**, except where a part is said to be only tested. Three limits apply to them all:
 
-- **While the lid is on, the whole units of water and of carbon never change.** Nor do the layers,
-  the sill, or the oxygen, counting what's in carbon dioxide. That covers hurried hours, absences
-  and every other change that the page saves. The ledgers' rows add up to the totals. That each
-  row has the right stock is only tested.
+- The proofs are about the jar's rules. That each control asks for the right thing and does nothing
+  more, what the page says, and that a save reads back the same, are only tested.
+- Whatever a control asks for, it's proved not to open a sealed jar, change its water or carbon,
+  lower the record or alter the finished runs. That leaves out Lift the lid and the Time buttons:
+  that they don't overwrite the save is only tested.
+- That nothing crashes is only tested, and proofs about the page rely on Stet's experimental model
+  of pages.
+
+The lid:
+
+- **While the lid is on, the whole units of water and of carbon never change,** however time passes.
+  Nor do the layers, the sill, or the oxygen, counting what's in carbon dioxide. The ledgers' rows
+  add up to the totals. That each row has the right amount is only tested.
 - **Only Lift the lid opens a sealed jar, and neither New jar nor Plant it again can replace one.**
-  Each acts only after a yes, and the lid stays on if the count has gone past the one that was
-  agreed to. What the question says, including that count, is only tested.
+  Each acts only after a yes, and the lid stays on if the count has gone past the one that you
+  agreed to give up.
 - **Lifting the lid resets the count, lets in the room's air, and changes nothing else in the jar.**
   Turning and shading change only the turn and the shade.
-- **Any addition or removal is an opening.** It's refused until the lid has been lifted, and leaves
-  the lid off and the count at zero. It's then accepted just when there's room or something to
-  take, except that water and life need soil first, and the last scoop stays while anything lives
-  in it. It adds or takes only what it names, along with what's in that, as rules/promises.stet
-  sets out. One that's refused changes nothing. The reason given, how many animals one removal
-  takes, and working out the mean moisture and which ferns stand beside a patch, are only tested.
+- **Any addition or removal is an opening,** so it's refused until the lid has been lifted. It's then
+  accepted just when there's room or something to take, except that water and life need soil first,
+  and the last scoop stays while anything lives in it. It adds or takes only what it names, along
+  with what's in that, and a refusal changes nothing. How many animals one removal takes, and
+  judging the room for water or a fern, are only tested.
+
+Time and the record:
+
 - **The count is the time lived.** A sealed jar lives each hour that it's hurried, and each whole
-  hour of an absence, up to a year. Spare minutes are carried over, and a clock that's put back
-  and then right again counts no hour twice. That time goes on while the clock is behind, and that
-  the page passes in the right time and hurries at the right pace, are only tested.
-- **The page catches up with the clock before it turns, shades or opens the jar, or undoes a step.**
-  That this keeps a change from reaching back into an absence is only tested.
+  hour of an absence, up to a year. Spare minutes are carried over. Reading the clock and keeping
+  the pace are only tested.
+- **A clock that's put back and then right again counts no hour twice.** That's proved only while
+  the lid stays on, and fails if it's put on while the clock is behind (see REVIEWS.md). That time
+  goes on while the clock is behind is only tested.
+- **A turn, a shade, an opening or an Undo never reaches back into an absence.** It's proved that
+  the page first asks the jar to catch up with the clock. That it then does is only tested.
+- **The record never falls, and never rises past the count.** It keeps up with the count while all
+  four kinds are alive, and a sealed jar that has lost a kind never has all four again. If a kind is
+  lost partway through an absence or a time lapse, it's only tested that the record stops on the
+  right day.
+
+Undo:
+
 - **With the lid off, taking back the step just made leaves the jar exactly as it was,** and the
   diary, the record and the logbook too. That Undo picks the right step, keeps ten, and joins a
   drag into one, is only tested.
 - **Undo never opens the jar, changes its hour or its count, or touches a sealed jar's contents.**
   It puts back only what the step changed: the contents, the turn, the shade or the sill. It's
   refused just in the cases under Undo above, and then changes nothing. No step from before a New
-  jar or a Plant it again can be taken back. The reason given is only tested.
-- **The record never falls, and never rises past the count.** It keeps up with the count while all
-  four kinds are alive. A sealed jar that has lost a kind never has all four again, and no later
-  absence or hurried stretch raises the record. That it stops on the very day of the loss, within
-  one such stretch, is only tested.
+  jar or a Plant it again can be taken back.
+
+The logbook:
+
 - **In every run, each animal kind's number at sealing, plus its births, less its deaths, is the
   number alive,** or alive at the lifting. A run from an older save counts from when its log began.
-  That no birth and death are both missed, and each death's cause, are only tested.
-- **Plant it again brings back exactly the jar that the lid went on,** with the lid off and an empty
-  diary. What a sealed jar becomes depends only on that jar and the hours, however they pass, so
-  one that's turned and shaded alike lives the same life. That the save reads back the same jar,
-  and that the button asks for the right run, are only tested.
+  Births and deaths that cancel out, and each death's cause, are only tested.
+- **Plant it again brings back exactly the jar that the logbook has for that run,** with the lid off
+  and an empty diary. A run is filed with the jar that its lid went on. One that's turned and shaded
+  alike lives the same life, whether its hours are watched, hurried or spent away.
 - **Only lifting the lid changes the finished runs.** It files a run that has lasted a day just as
-  it stands, and drops a shorter one. Filing never costs one of the last eight numbers, nor the
-  best. That the numbers go up by one, and that older runs are let go, are only tested.
+  it stands, and drops a shorter one.
+- **The logbook keeps the eight latest runs and the best.** That's proved of filing a run. That
+  lifting the lid does nothing else to the earlier runs is only tested, and so are numbering them,
+  counting the days that decide the best, and letting older ones go.
+
+Life in the jar:
+
 - **Animals move toward what they need, by their immediate surroundings alone.**
   - Each hour, a roll of the dice against its species' odds decides whether an animal walks. If so,
     it picks the best patch from among its own and those that touch it. After six hours of thirst
@@ -151,10 +173,11 @@ about the page relies on Stet's experimental model of pages.
   - Given the same dice and surroundings, nothing further off changes whether it walks, or where.
     The whole jar shares the hour's dice, so events elsewhere can change which roll it gets. That
     the rolls are fair is only tested, and so is which patches touch.
-  - A whole hour moves it one step at most, and a newborn appears within a step of where one of its
-    kind was. That the hour keeps the step which it picked is only tested.
+  - It moves one step an hour at most, and a newborn appears within a step of where one of its kind
+    was. That it ends the hour on the patch that it picked is only tested.
   - One that's dying of thirst never steps from dry ground to drier, and one that's starving but
-    not thirsty never leaves food for none. If what it lacks is a step away, its step finds some.
+    not thirsty never leaves food for none. If what it lacks is a step away, it finds some when it
+    walks.
 - **The jar never holds more than 120 springtails or 14 snails.**
 - **In any hour, dew gathers only on glass that's cooler than the glass across the jar from it.**
   That it gathers at all, and which side is cooler for each sill and turn, is only tested.
