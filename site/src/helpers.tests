@@ -54,11 +54,19 @@ pub fn dry_jar(absence: Duration) -> Terrarium {
   terrarium
 }
 
-pub fn return_to(terrarium: Terrarium) -> BrowserTab {
+pub fn return_to(terrarium: Terrarium, has_touch_screen: Bool = false) -> BrowserTab {
   tab = open_blank_tab()
+  if has_touch_screen { tab.add_touch_screen() }
   tab.set_frame_rate(1)
   tab.store(:local, "terrarium", json.encode(terrarium))
   tab.visit("/")
+  tab
+}
+
+// A fresh woodland on a touch screen of this size.
+pub fn phone(width: Int, height: Int) -> BrowserTab {
+  tab = return_to(Terrarium(:woodland, 1, start_of_test()), has_touch_screen: true)
+  tab.resize(width, height)
   tab
 }
 

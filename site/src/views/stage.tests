@@ -1,5 +1,7 @@
 import test_tabs { BrowserTab, TestColor, css, wait }
-import ../helpers { days_shown, first_visit, return_to, saved_jar, terrarium_of, woodland_after }
+import ../helpers {
+  amounts, phone, days_shown, first_visit, return_to, saved_jar, terrarium_of, woodland_after,
+}
 import ../rules/jar { Jar }
 import ../rules/layout { lean, spots }
 import ../rules/world { World }
@@ -20,6 +22,11 @@ fn tap(tab: BrowserTab, x: F64, y: F64) {
   tab.point_at(picture, x, y)
   tab.pointer_down()
   tab.pointer_up()
+}
+
+fn tap_with_finger(tab: BrowserTab, x: F64, y: F64) {
+  tab.finger_down(picture, x, y)
+  tab.finger_up()
 }
 
 fn brightness(color: TestColor) -> Int { color.r + color.g + color.b }
@@ -69,6 +76,24 @@ test "a touch that's interrupted does nothing more" {
   tab.cancel_touch()
   tab.point_at(picture, 100.0, 547.0)
   expect saved_jar(tab).setting.turn == 0 and tab.count(css("aside")) == 0
+}
+
+test "a finger's tap opens a patch's card, and choosing from it takes another" {
+  set_time_limit(120s)
+  tab = phone(640, 360)
+  tap_with_finger(tab, 337.0, 123.0)
+  expect amounts(tab) == "2 2 66% 24 3 18 2" and tab.is_disabled("Undo")
+  expect tab.has_text(css("aside"), "6 contented springtails")
+  tab.tap("Take springtails from here")
+  expect amounts(tab) == "2 2 66% 24 3 12 2"
+}
+
+test "a finger's tap adds no springtails" {
+  set_time_limit(120s)
+  (width, height, x, y) = each((640, 360, 320.0, 112.0), (568, 320, 284.0, 105.0))
+  tab = phone(width, height)
+  tap_with_finger(tab, x, y)
+  expect amounts(tab) == "2 2 66% 24 3 18 2" and tab.count(css("aside")) == 1
 }
 
 test "moss is planted, and drawn, where a turned jar was tapped" {
