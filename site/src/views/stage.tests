@@ -2,6 +2,7 @@ import test_tabs { BrowserTab, TestColor, css, wait }
 import ../helpers {
   amounts, phone, days_shown, first_visit, return_to, saved_jar, terrarium_of, woodland_after,
 }
+import ../paint/space { lid_lift, mouth_y, place_of }
 import ../rules/jar { Jar }
 import ../rules/layout { lean, spots }
 import ../rules/world { World }
@@ -27,6 +28,14 @@ fn tap(tab: BrowserTab, x: F64, y: F64) {
 fn tap_with_finger(tab: BrowserTab, x: F64, y: F64) {
   tab.finger_down(picture, x, y)
   tab.finger_up()
+}
+
+// `point` is in the picture's own coordinates.
+fn tap_on(tab: BrowserTab, point: Point) {
+  box = tab.bounding_box(picture)
+  camera = Camera { width: box.width, height: box.height }
+  pixel = camera.origin() + point * camera.scale()
+  tap_with_finger(tab, pixel.x, pixel.y)
 }
 
 fn brightness(color: TestColor) -> Int { color.r + color.g + color.b }
@@ -94,6 +103,30 @@ test "a finger's tap adds no springtails" {
   tab = phone(width, height)
   tap_with_finger(tab, x, y)
   expect amounts(tab) == "2 2 66% 24 3 18 2" and tab.count(css("aside")) == 1
+}
+
+test "at any size, no tap on the ground presses what it brings up" {
+  set_time_limit(240s)
+  (width, height) = each((320, 454), (568, 320), (640, 280), (640, 360), (844, 390))
+  tab = phone(width, height)
+  before = saved_jar(tab)
+  for spot in [0, 8, 11, 14, 17, 37, 40, 43, 46, 49, 52, 55, 58] {
+    tap_on(tab, Level { y: ground_y(before.world), turn: 0.0 }.project(place_of(spot)))
+    expect saved_jar(tab) == before and tab.count(css("aside")) == 1
+    tab.tap("Close")
+  }
+}
+
+test "at any size, a tap on the lid puts it on, and the next asks and leaves the question open" {
+  set_time_limit(240s)
+  (width, height) = each((320, 454), (568, 320), (640, 280), (844, 390))
+  tab = phone(width, height)
+  tap_on(tab, Point { x: 0.0, y: mouth_y - lid_lift })
+  for x in [-150.0, 0.0, 150.0] {
+    tap_on(tab, Point { x, y: mouth_y + 50.0 })
+    expect saved_jar(tab).is_sealed() and tab.is_visible("Lift the lid?")
+    tab.tap("Leave it on")
+  }
 }
 
 test "moss is planted, and drawn, where a turned jar was tapped" {
