@@ -73,6 +73,11 @@ The owner has settled these:
   other, and the advice says that it takes an opening. Having no plants or no animals gets advice
   but no heading, since the missing kinds have just been named.
 
+## Touch and small screens
+
+- **Touching the picture never adds or removes anything by itself.** A tap presses nothing that it
+  brings up, so choosing from a patch's card, or answering a question, takes a tap of its own.
+
 ## Undo
 
 - **A step is an addition, a removal, a turn, or a change of shade or sill.** Undo takes back the

@@ -81,6 +81,16 @@ fn release(event: PointerEvent) {
   if held.is_tap { touch(point_of(event)) }
 }
 
+// A browser follows a finger's tap with a click on whatever is under it by then, such as the card
+// that the tap has just opened. That click would also have given the picture the focus.
+fn withhold_clicks(canvas: HTMLCanvasElement) {
+  canvas.on_touchend(event => {
+    if not event.cancelable { return }
+    event.prevent_default()
+    canvas.focus(focus_visible: false, prevent_scroll: true)
+  })
+}
+
 fn touch(point: Point) {
   if is_on_lid(point, keeper.jar.is_sealed()) { return keeper.handle_lid() }
   turn = F64(keeper.jar.setting.turn * degrees_per_pane)
@@ -108,7 +118,10 @@ pub view Stage() {
       on.keydown.right.prevent={keeper.turn(-1)}
       on.keydown.down.prevent={step_through_patches(1)}
       on.keydown.up.prevent={step_through_patches(-1)}
-      on.mount={await animate(element)}
+      on.mount={
+        withhold_clicks(element)
+        await animate(element)
+      }
     ></canvas>
     <p id="stage-help">
       "Drag to turn the jar. "

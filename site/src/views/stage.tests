@@ -30,8 +30,10 @@ fn tap_with_finger(tab: BrowserTab, x: F64, y: F64) {
   tab.finger_up()
 }
 
-// `point` is in the picture's own coordinates.
+// `point` is in the picture's own coordinates. Without the wait, the presses before and after this
+// would be taken for a double press.
 fn tap_on(tab: BrowserTab, point: Point) {
+  wait(600ms)
   box = tab.bounding_box(picture)
   camera = Camera { width: box.width, height: box.height }
   pixel = camera.origin() + point * camera.scale()
