@@ -63,6 +63,8 @@ pub fn return_to(terrarium: Terrarium, has_touch_screen: Bool = false) -> Browse
   tab
 }
 
+pub fn fresh_woodland() -> BrowserTab { return_to(Terrarium(:woodland, 1, Clock.now())) }
+
 // A fresh woodland on a touch screen of this size.
 pub fn phone(width: Int, height: Int) -> BrowserTab {
   tab = return_to(Terrarium(:woodland, 1, start_of_test()), has_touch_screen: true)

@@ -1,16 +1,15 @@
 import json
 import test_tabs { BrowserTab, becomes_true, css, wait }
-import ../helpers { amounts, days_shown, first_visit, return_to, saved_jar, woodland_after }
+import ../helpers {
+  amounts, days_shown, first_visit, fresh_woodland, return_to, saved_jar, woodland_after,
+}
 import ../rules/climate { Setting }
 import ../rules/jar { Jar }
 import ../rules/recipes { Recipe }
-import ../rules/terrarium { Terrarium }
 
 with test_tabs
 
 const button = css(".undo")
-
-fn fresh_woodland() -> BrowserTab { return_to(Terrarium(:woodland, 1, Clock.now())) }
 
 fn is_fresh(tab: BrowserTab) -> Bool { saved_jar(tab) == Jar(Recipe.woodland.world(), 1) }
 

@@ -1,5 +1,5 @@
 import test_tabs { BrowserTab, css }
-import ../helpers { first_visit, return_to, terrarium_of, woodland_after }
+import ../helpers { first_visit, fresh_woodland, return_to, terrarium_of, woodland_after }
 import ../rules/jar { Jar }
 import ../rules/recipes { Recipe }
 
@@ -66,4 +66,25 @@ test "stale air takes an opening once there's no shade to remove" {
   expect verdict(tab)
     == "The air is going stale. "
       + "With no shade to remove, it takes an opening: let in fresh air, and try more plants."
+}
+
+test "ground that's too dry for the snails is told before the lid goes on, and after" {
+  tab = fresh_woodland()
+  for control in ["Remove water", "Remove water", "North"] { tab.click(control) }
+  expect verdict(tab) == "This looks promising. Time stands still until the lid is on."
+  for control in ["Remove water", "Put the lid on"] {
+    tab.click(control)
+    expect verdict(tab)
+      == "The ground is too dry for the snails. Turn the dry side under the drips, or add more water."
+  }
+}
+
+test "mold on the only fern is told" {
+  var jar = Jar(Recipe.woodland.world(), 1)
+  for _ in 0..2 { jar.tend(:remove(:fern, none)) }
+  for _ in 0..4 { jar.tend(:add(:water, none)) }
+  jar.put_lid_on()
+  for _ in 0..341 { jar.pass_hour() }
+  expect verdict(return_to(terrarium_of(jar)))
+    == "Mold is harming the ferns. Springtails eat it, and it fades on the dry side."
 }
