@@ -5,7 +5,7 @@ import ./layout { lean, spots }
 import ./plants { Plant, harmful_mold, scorching }
 import ./species { Species }
 import ./weather { hours_a_day }
-import ./world { World }
+import ./world { World, has_ferns, has_moss }
 
 // The most urgent come first.
 pub table Trouble | title: Str                   | advice: Str {
@@ -27,9 +27,39 @@ pub fn troubles_of(jar: Jar) -> List<Trouble> {
 
 pub data Warning { title: Text?, advice: Text }
 
+// These two go by the ground's own stocks, and on purpose share no function with the warnings.
+spec fn are_all_too_dry(species: Species, world: World) -> Bool {
+  any animal in world.animals { animal.species == species } and every animal in world.animals {
+    if animal.species == species {
+      100 * world.patches[animal.spot].water / (400 + 300 * world.soil) < species.habits.driest
+    }
+  }
+}
+
+spec fn are_all_moldy(plant: Plant, world: World) -> Bool {
+  match plant {
+    :moss => has_moss(world) and every it in world.patches { it.moss == 0 or it.mold > 60 }
+    :fern => has_ferns(world) and every it in world.patches { it.fern == 0 or it.mold > 60 }
+  }
+}
+
+// What the verdict warns of. It gives the all-clear only if this is none.
+pub fn warning_about(jar: Jar) -> Warning? {
+  // Nobody is told that all is well while a whole kind is dying of thirst or mold.
+  claim every species: Species {
+    if are_all_too_dry(species, jar.world) { result is not none }
+  }
+
+  claim every plant: Plant {
+    if are_all_moldy(plant, jar.world) { result is not none }
+  }
+
+  warning_of(troubles_of(jar), jar.setting.shade)
+}
+
 // The most urgent trouble, and what to do about it. The usual advice on stale air is no use once
 // the shade is off.
-pub fn warning_of(troubles: [Trouble], shade: Shade) -> Warning? {
+fn warning_of(troubles: [Trouble], shade: Shade) -> Warning? {
   if troubles.has(:stale_air) and shade == :bare {
     return Warning {
       title: Trouble.stale_air.title,

@@ -2,7 +2,6 @@
 import icons { Icon }
 import ../keeper { Pace }
 import ../rules/climate { Shade }
-import ../rules/troubles { warning_of }
 import ../rules/weather { hours_a_day, season_on, weather_on }
 
 const eighth_of_a_turn = 3
@@ -85,14 +84,13 @@ pub view Pacing() {
 // Any kinds that are missing, and then the most urgent trouble and what to do about it.
 pub view Verdict() {
   live lack = keeper.census.lack_in_words()
-  live warning = warning_of(keeper.troubles, keeper.jar.setting.shade)
-  live is_troubled = @lack is not none or @warning is not none
+  live is_troubled = @lack is not none or keeper.warning is not none
 
   <p class="verdict" class.troubled={@is_troubled} role="status">
     if @lack is some(lack) {
       <span class="lack">"{lack}, so this jar can't raise the record. "</span>
     }
-    if @warning is some(warning) {
+    if keeper.warning is some(warning) {
       if warning.title is some(title) { <strong>"{title}. "</strong> }
       {warning.advice}
     } else if not @is_troubled and keeper.jar.is_sealed() {
