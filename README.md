@@ -72,6 +72,10 @@ The owner has settled these:
   and then gives the most urgent trouble. Stale air with no shade left to remove comes before any
   other, and the advice says that it takes an opening. Having no plants or no animals gets advice
   but no heading, since the missing kinds have just been named.
+- **With no other trouble to tell, the verdict warns of a whole kind's thirst or mold,** lid on or
+  off. It names each kind of animal whose members all stand on ground that makes them thirsty, or
+  failing that, each kind of plant whose members all stand in mold that harms them. A missing kind
+  gets neither warning, and the diary notes neither.
 
 ## Touch and small screens
 
@@ -167,6 +171,12 @@ The logbook:
 - **The logbook keeps the eight latest runs and the best.** That's proved of filing a run. That
   lifting the lid does nothing else to the earlier runs is only tested, and so are numbering them,
   counting the days that decide the best, and letting older ones go.
+
+The verdict:
+
+- **There's always a warning while every animal of a living kind is on ground too dry for it, or
+  every plant of one is harmed by mold.** Any other trouble comes first. That a warning keeps the
+  all-clear off the page, which kinds it names, and that thirst comes before mold, are only tested.
 
 Life in the jar:
 

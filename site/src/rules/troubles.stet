@@ -5,6 +5,7 @@ import ./layout { lean, spots }
 import ./plants { Plant, harmful_mold, scorching }
 import ./species { Species }
 import ./weather { hours_a_day }
+import ./words { listed }
 import ./world { World, has_ferns, has_moss }
 
 // The most urgent come first.
@@ -43,7 +44,8 @@ spec fn are_all_moldy(plant: Plant, world: World) -> Bool {
   }
 }
 
-// What the verdict warns of. It gives the all-clear only if this is none.
+// What the verdict warns of. It gives the all-clear only if this is none. Thirst and mold on a
+// whole kind aren't Troubles, since the diary notes those.
 pub fn warning_about(jar: Jar) -> Warning? {
   // Nobody is told that all is well while a whole kind is dying of thirst or mold.
   claim every species: Species {
@@ -54,7 +56,47 @@ pub fn warning_about(jar: Jar) -> Warning? {
     if are_all_moldy(plant, jar.world) { result is not none }
   }
 
+  // Any trouble comes ahead of those.
+  claim if warning_of(troubles_of(jar), jar.setting.shade) is some(first) { result == first }
+
   warning_of(troubles_of(jar), jar.setting.shade)
+    else thirst_warning(jar.world)
+    else mold_warning(jar.world)
+}
+
+fn thirst_warning(world: World) -> Warning? {
+  claim (result is not none) == any species: Species { are_all_too_dry(species, world) }
+
+  thirsty = Species.all.filter(species => is_stranded(species, world))
+  if thirsty.is_empty() { return none }
+  Warning {
+    title: "The ground is too dry for the {listed(thirsty.map(it => "{it.name}s"), "and")}",
+    advice: "Turn the dry side under the drips, or add more water.",
+  }
+}
+
+fn is_stranded(species: Species, world: World) -> Bool {
+  claim result == are_all_too_dry(species, world)
+
+  kind = world.animals.filter(animal => animal.species == species)
+  not kind.is_empty() and kind.all(animal => world.moisture_at(animal.spot) < species.habits.driest)
+}
+
+fn mold_warning(world: World) -> Warning? {
+  claim (result is not none) == any plant: Plant { are_all_moldy(plant, world) }
+
+  harmed = Plant.all.filter(plant => is_overrun(plant, world))
+  if harmed.is_empty() { return none }
+  names: List<Text> = harmed.map(plant => if plant == :moss { "moss" } else { "ferns" })
+  Warning { title: "Mold is harming the {listed(names, "and")}", advice: Trouble.moldy.advice }
+}
+
+fn is_overrun(plant: Plant, world: World) -> Bool {
+  claim result == are_all_moldy(plant, world)
+
+  homes =
+    world.patches.filter(patch => if plant == :moss { patch.moss > 0 } else { patch.fern > 0 })
+  not homes.is_empty() and homes.all(patch => patch.mold > harmful_mold)
 }
 
 // The most urgent trouble, and what to do about it. The usual advice on stale air is no use once
