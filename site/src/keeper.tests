@@ -109,6 +109,44 @@ test "a lid that's lifted just as the device wakes doesn't lose the days that it
   expect days_shown(tab) == "7"
 }
 
+data Reading is json.Json { caught_up_to: Moment }
+
+// A test can't set the page's clock, so this moves the save's one time of day the other way.
+fn move_clock(tab: BrowserTab, change: Duration) {
+  save = tab.stored(:local, "terrarium") else panic("nothing is saved")
+  was = json.decode<Reading>(save).caught_up_to
+  tab.store(:local, "terrarium", save.replace(json.encode(was), json.encode(was - change)))
+  wait(3s)
+}
+
+fn hours_sealed(tab: BrowserTab) -> Int? { saved_jar(tab).seal.map(seal => Int(seal.hours)) }
+
+test "a jar that's sealed while the clock is behind doesn't live those days when it's put right" {
+  set_time_limit(240s)
+  tab = return_to(woodland_after(0, absence: 24h * 200))
+  tab.click("Real time")
+  move_clock(tab, -24h * 200)
+  for control in ["Lift the lid", "Lift it"] { tab.click(control) }
+  match each("nothing", "new jar", "plant again", "reload") {
+    "new jar" => for control in ["Woodland", "Start over"] { tab.click(control) }
+    "plant again" => for control in ["Logbook", "Plant it again: run 1", "Plant it"] {
+      tab.click(control)
+    }
+    "reload" => tab.reload()
+    else => {}
+  }
+
+  move_clock(tab, 2h)
+  tab.click("Put the lid on")
+  move_clock(tab, 3h)
+  expect hours_sealed(tab) == 3
+  wait(15s)
+  move_clock(tab, 24h * 200)
+  expect hours_sealed(tab) == 3 and days_shown(tab) == "0" and tab.count(css(".toast")) == 0
+  move_clock(tab, 24h)
+  expect hours_sealed(tab) == 27
+}
+
 test "a year away is lived through, and its losses are told" {
   tab = return_to(woodland_after(0, sill: :north, shade: :linen, absence: 24h * 365))
   expect days_shown(tab) == "365"
