@@ -49,6 +49,8 @@ pub type Terrarium {
   // A jar's number is never used again, so no step outlasts its jar.
   claim every method except [start_over, plant_again] { @planting() == old @planting() }
   claim every method { @jars_replaced >= old @jars_replaced }
+  // Whatever the clock reads, time that's been accounted for is never given back to be lived again.
+  claim every method { @caught_up_to >= old @caught_up_to }
   // Nothing else gains or loses real time, so hurried hours come on top of real ones.
   claim every method except [put_lid_on, catch_up] {
     @caught_up_to == old @caught_up_to and @clock_lag == old @clock_lag

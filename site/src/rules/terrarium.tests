@@ -53,6 +53,56 @@ test "however often its clock falls behind, a jar ends up having lived the true 
   }
 }
 
+// Lifts the lid, and does one of the things that can be done before it goes on again.
+type Opening = just_look | new_jar | plant_again | reload
+
+fn open(edit terrarium: Terrarium, opening: Opening) {
+  terrarium.lift_lid(terrarium.jar.sealed_days())
+  match opening {
+    :just_look => {}
+    :new_jar => terrarium.start_over(:empty, 2)
+    :plant_again => if terrarium.logbook.runs.first()?.number is some(number) {
+      terrarium.plant_again(number)
+    }
+    :reload => terrarium = json.decode<Terrarium>(json.encode(terrarium))
+  }
+}
+
+type Setback = Int where 10 <= it <= 300_000
+type Spell { minutes: u8, opening: Opening?, is_clock_behind: Bool }
+type Spells = List<Spell> where it.size <= 10
+
+test "whatever is done while its clock is behind, a jar on an open page lives as with a true one" (
+  spells: Spells,
+  setback: Setback,
+) {
+  var jolted = sealed(recipe: :empty), steady = sealed(recipe: :empty), now = Clock.now()
+  jolted.pass_hours(24)
+  steady.pass_hours(24)
+  for spell in spells {
+    error = if spell.is_clock_behind { 1m * setback } else { 0s }
+    _ = jolted.catch_up(now - error)
+    if spell.opening is some(opening) {
+      open(edit jolted, opening)
+      open(edit steady, opening)
+    } else {
+      jolted.put_lid_on(now - error)
+      steady.put_lid_on(now)
+    }
+
+    for _ in 0..spell.minutes {
+      now += 1m
+      if not jolted.is_caught_up(now - error) { _ = jolted.catch_up(now - error) }
+      _ = steady.catch_up(now)
+    }
+
+    expect (jolted.jar.hour, jolted.jar.seal) == (steady.jar.hour, steady.jar.seal)
+  }
+
+  expect jolted.catch_up(now) == 0
+  expect jolted.catch_up(now + 3h) == steady.catch_up(now + 3h)
+}
+
 test "nothing is added or removed until the lid has been lifted" (change: Change) {
   var terrarium = sealed()
   expect terrarium.tend(change) fails Refusal.lid_on
