@@ -77,6 +77,20 @@ The owner has settled these:
   failing that, each kind of plant whose members all stand in mold that harms them. A missing kind
   gets neither warning, and the diary notes neither.
 
+## A clock that's wrong
+
+- **Putting the clock back and right again gives the jar no extra hour,** even across an opening, a
+  new jar, Plant it again or a reload. Time goes on while it's behind.
+- **If the clock is put back for good, the next absence that's longer than the change counts for
+  that much less,** even in a later run. Correcting a clock that was ahead looks the same.
+- **If it's put back and then only partly corrected, that jump counts as an absence.** A clock that's
+  within five minutes counts as right, so a run's hours can come that much early or late.
+- **The page goes by the readings that it has saved,** which is one a minute while it's open, lid on
+  or off. Time between the last of those and the clock's being put back goes unseen. It's counted
+  when the clock is put right, by whichever run is sealed then, as is any that an absence lost.
+- **With the lid off, only a jump of just the change shows that the clock has been put right.** After
+  a longer gap the page can't tell, so the next absence longer than the change still counts for less.
+
 ## Touch and small screens
 
 - **Touching the picture never adds or removes anything by itself.** A tap presses nothing that it
@@ -138,9 +152,11 @@ Time and the record:
 - **The count is the time lived.** A sealed jar lives each hour that it's hurried, and each whole
   hour of an absence, up to a year. Spare minutes are carried over. Reading the clock and keeping
   the pace are only tested.
-- **A clock that's put back and then right again counts no hour twice.** That's proved only while
-  the lid stays on, and fails if it's put on while the clock is behind (see REVIEWS.md). That time
-  goes on while the clock is behind is only tested.
+- **A clock that's put back and then right again counts no hour twice,** whatever is done to the jar
+  in between. Time that's been counted is never given back, and the count never gets ahead of the
+  true time unless the clock runs ahead or is only partly corrected. That time goes on while the
+  clock is behind, and that a run sealed then gains nothing when it's put right, are only tested,
+  and have the limits under A clock that's wrong.
 - **A turn, a shade, an opening or an Undo never reaches back into an absence.** It's proved that
   the page first asks the jar to catch up with the clock. That it then does is only tested.
 - **The record never falls, and never rises past the count.** It keeps up with the count while all
@@ -218,8 +234,6 @@ These are **only tested**:
 Other things that you might notice:
 
 - An absence of more than a year counts as a year. A hidden tab keeps real time.
-- If the clock is put back for good, the next absence that's longer than the change counts for that
-  much less. If it's put back and then only partly corrected, that jump counts as an absence.
 - Every tab shows the same jar, and each one that's visible hurries it along at its own pace.
 - If two tabs save within a few milliseconds, the browser may lose one's change, and a browser
   that's killed may lose its last minute of saves. No proof covers those.

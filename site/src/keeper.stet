@@ -223,9 +223,10 @@ task follow_real_time {
   }
 }
 
+// A damaged save is left as it is until someone changes the new jar.
 fn catch_up() {
   now = Clock.now()
-  if not @jar.is_sealed() or @saved.value.is_caught_up(now) { return }
+  if @is_save_unreadable or @saved.value.is_caught_up(now) { return }
   before = @census
   announce_since(before, hours_away: save(it => it.catch_up(now)))
 }

@@ -147,6 +147,16 @@ test "a jar that's sealed while the clock is behind doesn't live those days when
   expect hours_sealed(tab) == 27
 }
 
+test "hours with the lid off aren't lived when a clock that was put back after them is put right" {
+  set_time_limit(120s)
+  tab = return_to(woodland_after(0))
+  for control in ["Real time", "Lift the lid", "Lift it"] { tab.click(control) }
+  for change in [5h, -24h * 200] { move_clock(tab, change) }
+  tab.click("Put the lid on")
+  move_clock(tab, 24h * 200)
+  expect hours_sealed(tab) == 0
+}
+
 test "a year away is lived through, and its losses are told" {
   tab = return_to(woodland_after(0, sill: :north, shade: :linen, absence: 24h * 365))
   expect days_shown(tab) == "365"
@@ -239,6 +249,11 @@ test "a damaged save gives a new jar, and says so" {
   tab = first_visit()
   tab.store(:local, "terrarium", `{"jar":7}`)
   tab.reload()
+
+  // The clock's reading isn't saved over it.
+  tab.hide()
+  wait(70s)
+  tab.show()
   expect amounts(tab) == "2 2 66% 24 3 18 2"
   expect tab.has_text(css(".alert"), "couldn't be read")
 }

@@ -19,14 +19,25 @@ import ./world { has_all_four_kinds }
 // A longer absence counts as this long, so that a wrong clock can't hang the page.
 const longest_absence = days_a_year * hours_a_day
 
-// `record` is the most sealed days that any jar has had with all four kinds alive. The jar has
-// lived through real time up to `caught_up_to`, and `clock_lag` is how far the clock has been put
-// back behind that. `run` is the one in progress, and `logbook` has those that are finished.
-// `jars_replaced` counts each New jar and Plant it again.
+// A clock that's set by hand counts as right if it's this close.
+const leeway = 5m
+
+// The clock's reading is saved this often, lid on or off, to tell how far it's later put back.
+const reading_interval = 1m
+
+// `record` is the most sealed days that any jar has had with all four kinds alive. `run` is the one
+// in progress, and `logbook` has those that are finished. `jars_replaced` counts each New jar and
+// Plant it again.
+//
+// Real time up to `caught_up_to` has been lived, or has passed with the lid off. The clock was last
+// read `spare_time` after that, and had been put back by `clock_lag`. `doubtful_lag` is a lag that
+// may or may not have been put right, while the lid was off and the page was closed.
 pub type Terrarium {
   pub readonly jar: Jar,
   caught_up_to: Moment,
+  spare_time: time.Milliseconds = 0s,
   clock_lag: time.Milliseconds = 0s,
+  doubtful_lag: time.Milliseconds = 0s,
   pub readonly diary: Diary = Diary {},
   pub readonly record: Int = 0,
   run: Run? = none,
@@ -52,9 +63,11 @@ pub type Terrarium {
   // Whatever the clock reads, time that's been accounted for is never given back to be lived again.
   claim every method { @caught_up_to >= old @caught_up_to }
   // Nothing else gains or loses real time, so hurried hours come on top of real ones.
-  claim every method except [put_lid_on, catch_up] {
-    @caught_up_to == old @caught_up_to and @clock_lag == old @clock_lag
+  claim every method except [put_lid_on, catch_up, read_clock] {
+    (@caught_up_to, @spare_time, @clock_lag, @doubtful_lag)
+      == old (@caught_up_to, @spare_time, @clock_lag, @doubtful_lag)
   }
+  claim @spare_time >= 0s and @doubtful_lag >= 0s
 
 pub Terrarium is Json
 
@@ -113,8 +126,10 @@ pub fn Terrarium.put_lid_on(edit self, now: Moment) {
   claim if old @jar.is_sealed() {
     identical(self, old self)
   } else {
-    @jar.seal?.hours == 0 and @caught_up_to == now and @clock_lag == 0s
+    @jar.seal?.hours == 0 and @caught_up_to == old @corrected(now) and @spare_time == 0s
   }
+
+  claim if not old @jar.is_sealed() { keeps_true_time(old self, self, now) }
 
   claim if not old @jar.is_sealed() {
     @run is some(run)
@@ -126,10 +141,9 @@ pub fn Terrarium.put_lid_on(edit self, now: Moment) {
   }
 
   if @jar.is_sealed() { return }
+  @read_clock(now)
   @run = Run(@logbook.next_number(), @jar)
   @jar.put_lid_on()
-  @caught_up_to = now
-  @clock_lag = 0s
   @diary.note(@jar.day(), :sealed)
   @diary.count(Census(@jar.world))
 }
@@ -333,29 +347,76 @@ pub fn Terrarium.pass_hours(edit self, hours: Int) {
   @run = run
 }
 
+// The time at the clock's last reading, allowing for its lag.
+fn Terrarium.latest(self) -> Moment { @caught_up_to + @spare_time }
+
 // A clock that has been put back keeps its lag, so that time goes on from its new reading. Once it
 // has made up the difference it's taken to be right again, and that jump isn't an absence.
 fn Terrarium.corrected(self, now: Moment) -> Moment {
-  claim result >= @caught_up_to
-  claim if now >= @caught_up_to { result == now }
-  claim result == now or result == @caught_up_to or result - now <= @clock_lag
+  claim result >= @latest()
+  claim if now >= @latest() { result == now }
+  claim result == now or result == @latest() or result - now <= @clock_lag
 
-  if now >= @caught_up_to { now } else { max(@caught_up_to, now + @clock_lag) }
+  max(@latest(), if @latest() - now < leeway { now } else { now + @clock_lag })
+}
+
+// How much of the time since the last reading is taken for a doubtful lag's being put right.
+fn Terrarium.discount(self, now: Moment) -> Duration {
+  claim 0s <= result <= @doubtful_lag
+
+  passed = @corrected(now) - @latest()
+  if @doubtful_lag - passed < leeway { min(passed, @doubtful_lag) } else { 0s }
+}
+
+// Whether a terrarium that wasn't ahead of the true time still isn't, and its lag is still no more
+// than the clock's. That needs a clock that's now right, or at least as far behind as it was.
+spec fn keeps_true_time(before: Terrarium, after: Terrarium, now: Moment) -> Bool {
+  every truth: Moment {
+    if truth >= max(now, before.latest()) and (truth == now or truth - now >= before.clock_lag) {
+      after.latest() <= truth and after.clock_lag <= truth - now
+    }
+  }
+}
+
+// Leaves in `spare_time` all that the jar has yet to live.
+fn Terrarium.read_clock(edit self, now: Moment) {
+  corrected = @corrected(now)
+  passed = corrected - @latest()
+  if @jar.is_sealed() {
+    discount = @discount(now)
+    if discount > 0s { @doubtful_lag = 0s }
+    @caught_up_to += discount
+  } else {
+    // A jump of just the lag is the clock's being put right. A longer one may be only a wait.
+    if (passed - @doubtful_lag).abs() < leeway {
+      @doubtful_lag = 0s
+    } else if now - @latest() >= leeway {
+      @doubtful_lag = max(@doubtful_lag, @clock_lag)
+    }
+
+    @caught_up_to = corrected
+  }
+
+  @spare_time = corrected - @caught_up_to
+  @clock_lag = corrected - now
 }
 
 pub fn Terrarium.is_caught_up(self, now: Moment) -> Bool {
-  @corrected(now) - now == @clock_lag and @corrected(now) < @caught_up_to + 1h
+  due = min(@caught_up_to + 1h, @latest() + reading_interval)
+  @corrected(now) - now == @clock_lag and @corrected(now) < due
 }
 
 // A sealed jar lives an hour for each real one, whether or not the page is open. This returns how
 // many it has just lived.
 pub fn Terrarium.catch_up(edit self, now: Moment) -> Int {
-  spec away = (old self).corrected(now).micros() - old @caught_up_to.micros()
+  spec away = (old self).corrected(now).micros()
+    - old @caught_up_to.micros()
+    - (old self).discount(now).micros()
   spec an_hour = 3_600_000_000
   claim if old @jar.is_sealed() {
     result == min(away / an_hour, 8760) and has_lived(result, old self, self)
   } else {
-    result == 0 and identical(self, old self)
+    result == 0 and differs_only_in_clock(old self, self)
   }
 
   claim if old @jar.is_sealed() { identical(@jar, left_alone(old @jar, result)) }
@@ -365,22 +426,30 @@ pub fn Terrarium.catch_up(edit self, now: Moment) -> Int {
     now.micros() + @clock_lag.micros() - @caught_up_to.micros() == away % an_hour
   }
 
-  claim if old @jar.is_sealed() and now >= old @caught_up_to { @clock_lag == 0s }
+  // A clock that has never been put back has nothing taken off.
+  claim if now >= old @latest() { @clock_lag == 0s and @latest() == now }
+  claim if old @clock_lag == 0s and old @doubtful_lag == 0s { @doubtful_lag == 0s }
 
   // Whatever the clock reads, an hour that has been lived is never given back to be lived again.
   claim @caught_up_to.micros() >= old @caught_up_to.micros() + result * an_hour
+  claim keeps_true_time(old self, self, now)
 
-  // The page misses nothing by asking this first.
+  // The page misses no hour by asking this first, and less than a minute of the clock.
   claim if old @is_caught_up(now) {
-    result == 0 and @caught_up_to == old @caught_up_to and @clock_lag == old @clock_lag
+    result == 0 and @latest() - old @latest() < 1m and @clock_lag == old @clock_lag
   }
 
+  @read_clock(now)
   if not @jar.is_sealed() { return 0 }
-  corrected = @corrected(now)
-  hours = (corrected - @caught_up_to).ms() / 1h.ms()
-  @clock_lag = corrected - now
+  hours = @spare_time / 1h
   @caught_up_to += 1h * hours
+  @spare_time -= 1h * hours
   lived = min(hours, longest_absence)
   @pass_hours(lived)
   lived
+}
+
+spec fn differs_only_in_clock(before: Terrarium, after: Terrarium) -> Bool {
+  Terrarium { caught_up_to, spare_time, clock_lag, doubtful_lag, .. } = after
+  identical(after, Terrarium { ..before, caught_up_to, spare_time, clock_lag, doubtful_lag })
 }

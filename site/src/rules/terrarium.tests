@@ -53,6 +53,52 @@ test "however often its clock falls behind, a jar ends up having lived the true 
   }
 }
 
+test "a clock that stays wrong loses time or invents it, lid lifted or not" {
+  var terrarium = sealed(recipe: :empty)
+  back = Clock.now() - 24h * 30
+  expect terrarium.catch_up(back) == 0
+  if each(false, true) {
+    terrarium.lift_lid(0)
+    terrarium.put_lid_on(back)
+  }
+
+  // Both jumps count as ten days, though the second may be a part of the correction.
+  expect terrarium.catch_up(back + 24h * each(40, 10)) == 240
+}
+
+test "a clock that's put right by hand can be a few minutes short" {
+  var terrarium = sealed(recipe: :empty)
+  start = Clock.now()
+  expect [-4800h, -4m, 1h].map(gap => terrarium.catch_up(start + gap)) == [0, 0, 1]
+}
+
+// Its clock was put back a day with the lid off, and was next read `wait` later, to put the lid on.
+fn sealed_after(wait: Duration) -> (Terrarium, Moment) {
+  var terrarium = Terrarium(:empty, 1, Clock.now())
+  back = Clock.now() - 24h
+  _ = terrarium.catch_up(back)
+  terrarium.put_lid_on(back + wait)
+  (terrarium, back + wait)
+}
+
+test "however long the lid was off while the clock was behind, putting it right adds no hour" {
+  (sealed_jar, now) = sealed_after(each(0s, 2h, 23h, 25h, 4800h))
+  var terrarium = sealed_jar
+  expect [3h, 27h, 75h].map(gap => terrarium.catch_up(now + gap)) == [3, 0, 48]
+}
+
+test "a clock that's seen to be put right with the lid off takes nothing from the next absence" {
+  (sealed_jar, now) = sealed_after(24h + 10s)
+  var terrarium = sealed_jar
+  expect terrarium.catch_up(now + 72h) == 72
+}
+
+test "one that may have been put right unseen can go back and forth again, and adds no hour" {
+  (sealed_jar, now) = sealed_after(30h)
+  var terrarium = sealed_jar
+  expect [-12h, 0h, 2h].map(gap => terrarium.catch_up(now + gap)) == [0, 0, 2]
+}
+
 // Lifts the lid, and does one of the things that can be done before it goes on again.
 type Opening = just_look | new_jar | plant_again | reload
 
@@ -183,7 +229,7 @@ test "whatever its keeper does, a terrarium counts as a stopwatch would, and can
   deeds: Deeds,
 ) {
   var terrarium = sealed(), now = Clock.now()
-  var is_sealed = true, hours = 0, spare_minutes = 0, minutes_put_back = 0
+  var is_sealed = true, hours = 0, spare_minutes = 0, minutes_put_back = 0, minutes_in_doubt = 0
   var days_of_runs = List<Int>()
   for deed in deeds {
     match deed {
@@ -207,25 +253,35 @@ test "whatever its keeper does, a terrarium counts as a stopwatch would, and can
       :stay_away(minutes) => {
         now += 1m * minutes
         _ = terrarium.catch_up(now)
-        spare_minutes += minutes
-        if spare_minutes < 0 {
-          minutes_put_back -= replace(edit spare_minutes, 0)
-        } else if spare_minutes >= minutes_put_back {
-          spare_minutes -= replace(edit minutes_put_back, 0)
+        made_up = if minutes < 0 or minutes > minutes_put_back - 5 {
+          min(minutes, minutes_put_back)
+        } else {
+          0
         }
 
+        minutes_put_back -= made_up
+        var passed = minutes - made_up
+        if is_sealed and passed > max(0, minutes_in_doubt - 5) {
+          passed = max(0, passed - replace(edit minutes_in_doubt, 0))
+        } else if not is_sealed and (passed - minutes_in_doubt).abs() < 5 {
+          minutes_in_doubt = 0
+        } else if not is_sealed and passed >= 5 {
+          minutes_in_doubt = max(minutes_in_doubt, made_up)
+        }
+
+        spare_minutes += passed
         hours += spare_minutes / 60
         spare_minutes %= 60
       }
     }
 
+    if deed == :seal and not is_sealed and minutes_in_doubt < 5 { minutes_in_doubt = 0 }
     if deed == :seal { is_sealed = true }
     if deed == :lift and is_sealed and hours >= 24 { days_of_runs.insert(0, hours / 24) }
     if deed == :lift { is_sealed = false }
     if not is_sealed {
       hours = 0
       spare_minutes = 0
-      minutes_put_back = 0
     }
 
     expect terrarium.jar.is_sealed() == is_sealed and terrarium.jar.sealed_days() == hours / 24
