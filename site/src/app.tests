@@ -1,5 +1,5 @@
-import test_tabs { css }
-import ./helpers { dry_jar, first_visit, return_to, woodland_after }
+import test_tabs { css, wait }
+import ./helpers { dry_jar, first_visit, phone, return_to, woodland_after }
 
 with test_tabs
 
@@ -16,6 +16,18 @@ test "every screen fits a small phone" {
     tab.click(step)
     expect not tab.overflows_horizontally(css("html"))
   }
+}
+
+test "with the lid on, the page fits a touch screen that's 320 wide" {
+  set_time_limit(120s)
+  tab = phone(320, 568)
+  for control in ["Remove snail", "Put the lid on"] { tab.tap(control) }
+  wait(2s)
+  tab.tap("Undo: remove snail")
+  expect not tab.overflows_horizontally(css("html"))
+  (button, row) = (tab.bounding_box("Time lapse"), tab.bounding_box(css("[aria-label=Time]")))
+  expect button.x + button.width <= row.x + row.width
+  expect not tab.bounding_box(css(".toast")).overlaps(tab.bounding_box(css(".undo")))
 }
 
 test "the sill that the keyboard has reached isn't hidden behind the footer" {
