@@ -1,4 +1,4 @@
-import test_tabs { css, wait }
+import test_tabs { BoundingBox, BrowserTab, css, wait }
 import ./helpers { dry_jar, first_visit, phone, return_to, woodland_after }
 
 with test_tabs
@@ -28,6 +28,52 @@ test "with the lid on, the page fits a touch screen that's 320 wide" {
   (button, row) = (tab.bounding_box("Time lapse"), tab.bounding_box(css("[aria-label=Time]")))
   expect button.x + button.width <= row.x + row.width
   expect not tab.bounding_box(css(".toast")).overlaps(tab.bounding_box(css(".undo")))
+}
+
+const narrow_screens: List<(Int, Int)> = [
+  (320, 568), (344, 700), (360, 640), (568, 320), (641, 360), (667, 375), (833, 1100),
+]
+
+fn is_across(inner: BoundingBox, outer: BoundingBox) -> Bool {
+  inner.x >= outer.x - 0.5 and inner.x + inner.width <= outer.x + outer.width + 0.5
+}
+
+fn expect_to_fit(tab: BrowserTab) {
+  for (width, height) in narrow_screens {
+    tab.resize(width, height)
+    screen = BoundingBox { x: 0.0, y: 0.0, width: F64(width), height: F64(height) }
+    expect not tab.overflows_horizontally(css("html"))
+    expect tab.bounding_boxes(css("button")).all(button => is_across(button, screen))
+
+    rows = tab.bounding_boxes(css(".segmented"))
+    for part in tab.bounding_boxes(css(".segmented button, .segmented svg")) {
+      expect rows.any(row => row.overlaps(part) and is_across(part, row))
+    }
+
+    undo = tab.bounding_box(css(".undo"))
+    expect not tab.bounding_boxes(css(".toast, aside")).any(cover => cover.overlaps(undo))
+  }
+}
+
+test "from 320 wide up, with touch or a mouse, each control is whole and notices are clear of Undo" {
+  set_time_limit(240s)
+  tab = return_to(dry_jar(24h * 30), has_touch_screen: each(true, false))
+
+  // The absence and two refusals make three notices, which is as many as can show at once.
+  for control in ["Real time", "Lift the lid", "Lift it", "Remove snail"] { tab.click(control) }
+  tab.click("Remove fern")
+  expect tab.count(css(".toast")) == 3
+  expect_to_fit(tab)
+  tab.click("Put the lid on")
+  expect_to_fit(tab)
+}
+
+test "with touch or a mouse, the card of a crowded patch leaves Undo whole" {
+  set_time_limit(240s)
+  tab = return_to(Terrarium(:woodland, 1, Clock.now()), has_touch_screen: each(true, false))
+  tab.press_in(css("canvas"), "down")
+  for item in ["moss", "fern", "springtails", "snail"] { tab.click("Put {item} here") }
+  expect_to_fit(tab)
 }
 
 test "the sill that the keyboard has reached isn't hidden behind the footer" {
