@@ -95,6 +95,8 @@ The owner has settled these:
 
 - **Touching the picture never adds or removes anything by itself.** A tap presses nothing that it
   brings up, so choosing from a patch's card, or answering a question, takes a tap of its own.
+- **From 320 pixels wide up, with touch or a mouse, every control is whole,** the page doesn't scroll
+  sideways, and notices stay clear of Undo. A screen that's very short has limits, given below.
 
 ## Undo
 
@@ -242,6 +244,8 @@ Other things that you might notice:
 - A tab that still has the page from before the logbook drops the logbook when it next saves.
 - A tab that still has the page from before Undo drops the save's count of jars. That can cost other
   tabs their steps, or leave them a step from before a Plant it again.
+- On a phone, a tall stack of notices runs off the top of the screen. On one that's both under 500
+  pixels wide and under about 500 tall, a patch's card can cover Undo until it's closed.
 - The jar has room for four scoops each of gravel and soil.
 - Living things hold carbon but no water. A lone animal can breed.
 

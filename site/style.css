@@ -81,13 +81,19 @@ h2 { font: 700 1.15rem / 1.3 var(--font-heading) }
 
 .hint { color: var(--muted-foreground); font-size: 0.8rem }
 
-.segmented { display: flex; width: 100% }
-.segmented button { flex: 1 }
+/* A touch screen has larger text, which needs the whole row on a narrow phone. */
+.segmented { display: flex; flex-wrap: wrap; width: 100% }
+.segmented button { flex: 1; padding-inline: 0.25rem }
 
 dialog.logbook { padding-top: 0; background: var(--paper); scroll-padding-top: 4rem }
 
-/* Notices stay over the picture, clear of Undo and of the notebook's controls. */
-.toasts { --toasts-inset: auto 27rem 5.75rem auto; max-width: calc(100vw - 27.5rem) }
+/* Notices stay over the picture, clear of Undo and of the notebook's controls. A tall stack would
+   spill downward from the height that the widget gives it. */
+.toasts {
+  --toasts-inset: auto 27rem 5.75rem auto;
+  max-width: calc(100% - 27.5rem);
+  max-height: none !important;
+}
 
 /* Each thing in the jar has one color, wherever the notebook mentions it. */
 .swatch {

@@ -59,7 +59,7 @@ test "from 320 wide up, with touch or a mouse, each control is whole and notices
   set_time_limit(240s)
   tab = return_to(dry_jar(24h * 30), has_touch_screen: each(true, false))
 
-  // The absence and two refusals make three notices, which is as many as can show at once.
+  // The absence and two refusals make a stack of notices that's taller than a phone's picture.
   for control in ["Real time", "Lift the lid", "Lift it", "Remove snail"] { tab.click(control) }
   tab.click("Remove fern")
   expect tab.count(css(".toast")) == 3

@@ -12,3 +12,9 @@ aside {
 .heading { display: flex; align-items: center; justify-content: space-between }
 p { margin: 0 }
 .choices { display: flex; flex-wrap: wrap; gap: 0.3rem; margin-top: 0.5rem }
+
+/* A second row of choices would reach down over Undo. */
+@media (max-width: 25rem) {
+  .choices { gap: 0.2rem }
+  .choices button { flex: auto; gap: 0.1rem; padding-inline: 0.2rem }
+}
