@@ -131,6 +131,22 @@ test "at any size, a tap on the lid puts it on, and the next asks and leaves the
   }
 }
 
+test "a slow pinch on the picture doesn't turn the jar" {
+  set_time_limit(120s)
+  tab = phone(375, 667)
+  tab.tap("Put the lid on")
+  tab.finger_down(picture, 167.0, 150.0)
+  tab.finger_down(picture, 207.0, 150.0, finger: 2)
+  for step in 1..=10 {
+    tab.finger_move(picture, 167.0 - 4.0 * F64(step), 150.0)
+    tab.finger_move(picture, 207.0 + 4.0 * F64(step), 150.0, finger: 2)
+  }
+
+  for finger in 1..=2 { tab.finger_up(finger: finger) }
+  expect saved_jar(tab).setting.turn == 0
+  expect tab.count(css("aside")) == 0 and tab.is_disabled("Undo")
+}
+
 test "moss is planted, and drawn, where a turned jar was tapped" {
   tab = showing(World { gravel: 2, soil: 2 })
   for _ in 0..2 { tab.click("Turn left") }
