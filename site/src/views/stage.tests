@@ -147,6 +147,53 @@ test "a slow pinch on the picture doesn't turn the jar" {
   expect tab.count(css("aside")) == 0 and tab.is_disabled("Undo")
 }
 
+fn has_done_nothing(tab: BrowserTab) -> Bool {
+  saved_jar(tab).setting.turn == 0 and tab.count(css("aside")) == 0 and tab.is_disabled("Undo")
+}
+
+test "wherever and whenever another finger is down, a touch neither turns nor taps until both lift" {
+  set_time_limit(240s)
+  tab = phone(375, 667)
+  other = each(picture, css("h1"), css(".undo"))
+  for (is_other_first, does_other_lift) in [(true, false), (false, false), (false, true)] {
+    for is_drag in [false, true] {
+      if is_other_first { tab.finger_down(other, 20.0, 20.0, finger: 2) }
+      tab.finger_down(picture, 187.0, 218.0)
+      if not is_other_first { tab.finger_down(other, 20.0, 20.0, finger: 2) }
+      if does_other_lift { tab.finger_up(finger: 2) }
+      if is_drag { tab.finger_move(picture, 147.0, 218.0) }
+      tab.finger_up()
+      if not does_other_lift {
+        tap_with_finger(tab, 187.0, 218.0)
+        tab.finger_up(finger: 2)
+      }
+
+      expect has_done_nothing(tab)
+    }
+  }
+
+  tap_with_finger(tab, 187.0, 218.0)
+  expect tab.count(css("aside")) == 1
+}
+
+test "what one finger has dragged stays as one step, whether or not another joins it" {
+  set_time_limit(120s)
+  tab = phone(375, 667)
+  tab.finger_down(picture, 220.0, 150.0)
+  tab.finger_move(picture, 140.0, 150.0)
+  if each(false, true) {
+    tab.finger_down(picture, 250.0, 150.0, finger: 2)
+    tab.finger_move(picture, 100.0, 150.0)
+    tab.finger_move(picture, 290.0, 150.0, finger: 2)
+    tab.finger_up(finger: 2)
+  }
+
+  tab.finger_up()
+  expect saved_jar(tab).setting.turn == 4
+  tab.tap("Undo: turn")
+  expect has_done_nothing(tab)
+}
+
 test "moss is planted, and drawn, where a turned jar was tapped" {
   tab = showing(World { gravel: 2, soil: 2 })
   for _ in 0..2 { tab.click("Turn left") }
