@@ -95,6 +95,8 @@ The owner has settled these:
 
 - **Touching the picture never adds or removes anything by itself.** A tap presses nothing that it
   brings up, so choosing from a patch's card, or answering a question, takes a tap of its own.
+- **Once a second finger is down, anywhere on the page, a touch neither turns the jar nor taps it**
+  until all have lifted, so a pinch only zooms. What one finger had dragged stays, as one step.
 - **From 320 pixels wide up, with touch or a mouse, every control is whole,** the page doesn't scroll
   sideways, and notices stay clear of Undo. A screen that's very short has limits, given below.
 

@@ -91,6 +91,12 @@ fn withhold_clicks(canvas: HTMLCanvasElement) {
   })
 }
 
+// A second finger ends the gesture, even if it's off the picture. This is heard just after the
+// finger's own `press`, so it can't begin another.
+fn yield_to_pinches() {
+  document.on_touchstart(event => if event.touches.size > 1 { @gesture = none }, passive: true)
+}
+
 fn touch(point: Point) {
   if is_on_lid(point, keeper.jar.is_sealed()) { return keeper.handle_lid() }
   turn = F64(keeper.jar.setting.turn * degrees_per_pane)
@@ -120,6 +126,7 @@ pub view Stage() {
       on.keydown.up.prevent={step_through_patches(-1)}
       on.mount={
         withhold_clicks(element)
+        yield_to_pinches()
         await animate(element)
       }
     ></canvas>

@@ -154,12 +154,15 @@ fn has_done_nothing(tab: BrowserTab) -> Bool {
 test "wherever and whenever another finger is down, a touch neither turns nor taps until both lift" {
   set_time_limit(240s)
   tab = phone(375, 667)
-  other = each(picture, css("h1"), css(".undo"))
+
+  // The last is on Undo, which is disabled.
+  (other, x, y) =
+    each((picture, 20.0, 20.0), (css("h1"), 20.0, 20.0), (css(".stage"), 330.0, 245.0))
   for (is_other_first, does_other_lift) in [(true, false), (false, false), (false, true)] {
     for is_drag in [false, true] {
-      if is_other_first { tab.finger_down(other, 20.0, 20.0, finger: 2) }
+      if is_other_first { tab.finger_down(other, x, y, finger: 2) }
       tab.finger_down(picture, 187.0, 218.0)
-      if not is_other_first { tab.finger_down(other, 20.0, 20.0, finger: 2) }
+      if not is_other_first { tab.finger_down(other, x, y, finger: 2) }
       if does_other_lift { tab.finger_up(finger: 2) }
       if is_drag { tab.finger_move(picture, 147.0, 218.0) }
       tab.finger_up()
