@@ -232,6 +232,8 @@ These are **only tested**:
 - a run's losses, with their days and causes, and the days that all four kinds lasted, and that
   those read the same however the hours passed
 - the advice, the notices, the diary, saving, older saves, Undo's button and keys, and two tabs at once
+- taps, drags and pinches, and that the page fits a narrow screen. Touch was only emulated, and that
+  a pinch still zooms was checked by hand.
 - what the page shows: its figures, lists, trend lines and moisture map, and on the canvas the
   soil's dampness, the moss and the mist. The rest of the picture was checked by eye.
 
@@ -240,10 +242,21 @@ Other things that you might notice:
 - An absence of more than a year counts as a year. A hidden tab keeps real time.
 - Every tab shows the same jar, and each one that's visible hurries it along at its own pace.
 - If two tabs save within a few milliseconds, the browser may lose one's change, and a browser
-  that's killed may lose its last minute of saves. No proof covers those.
+  that's killed may lose its last minute of saves. No proof covers those. Undo refuses a step that
+  was lost so, as changed in another tab, and can't reach the steps before it.
+- A yes to Lift the lid can open a different jar, if another tab has since sealed one with no more days.
+- Each repeat of a held arrow key is a step, so one long hold can use up Undo.
+- Alt+Left on the picture turns the jar, though it's also the browser's key for Back.
+- A loss in a hidden tab may go unannounced, since its notice comes and goes. The verdict names the kind.
+- A time lapse runs on behind the logbook, which hides the jar and its controls on a phone.
+- One use of Time lapse forgets a choice of Real time, so the next visit starts on Watch.
+- Some advice asks for what's already done, such as gravel for a waterlogged jar that has no room for more.
+- After the browser's graphics restart, the moss and ferns vanish from the picture until a reload.
+- In a very small window, such as 320x256, the picture and the verdict cover the controls.
 - A full logbook makes the save about 150 KB, and adds a few milliseconds to each. The time lapse
   keeps its pace, which was measured by hand.
 - A tab that still has the page from before the logbook drops the logbook when it next saves.
+- A tab that still has an older page forgets the clock's lag if it puts the lid on.
 - A tab that still has the page from before Undo drops the save's count of jars. That can cost other
   tabs their steps, or leave them a step from before a Plant it again.
 - On a phone, a tall stack of notices runs off the top of the screen. On one that's both under 500
