@@ -157,10 +157,10 @@ Time and the record:
   hour of an absence, up to a year. Spare minutes are carried over. Reading the clock and keeping
   the pace are only tested.
 - **A clock that's put back and then right again counts no hour twice,** whatever is done to the jar
-  in between. Time that's been counted is never given back, and the count never gets ahead of the
-  true time unless the clock runs ahead or is only partly corrected. That time goes on while the
-  clock is behind, and that a run sealed then gains nothing when it's put right, are only tested,
-  and have the limits under A clock that's wrong.
+  in between. Real time that's been counted is never given back, and none is counted before it has
+  passed, unless the clock runs ahead or is only partly corrected. That time goes on while the clock
+  is behind, and that a run sealed then gains nothing when it's put right, are only tested, and have
+  the limits under A clock that's wrong.
 - **A turn, a shade, an opening or an Undo never reaches back into an absence.** It's proved that
   the page first asks the jar to catch up with the clock. That it then does is only tested.
 - **The record never falls, and never rises past the count.** It keeps up with the count while all
@@ -244,13 +244,13 @@ Other things that you might notice:
 - If two tabs save within a few milliseconds, the browser may lose one's change, and a browser
   that's killed may lose its last minute of saves. No proof covers those. Undo refuses a step that
   was lost so, as changed in another tab, and can't reach the steps before it.
-- A yes to Lift the lid can open a different jar, if another tab has since sealed one with no more days.
+- A yes to Lift the lid can open a different jar, if another tab has sealed one that's no older.
 - Each repeat of a held arrow key is a step, so one long hold can use up Undo.
 - Alt+Left on the picture turns the jar, though it's also the browser's key for Back.
-- A loss in a hidden tab may go unannounced, since its notice comes and goes. The verdict names the kind.
+- The notice of a loss can come and go in a hidden tab. The verdict still names the missing kind.
 - A time lapse runs on behind the logbook, which hides the jar and its controls on a phone.
 - One use of Time lapse forgets a choice of Real time, so the next visit starts on Watch.
-- Some advice asks for what's already done, such as gravel for a waterlogged jar that has no room for more.
+- Some advice asks for what's already done, such as gravel for a wet jar that has four scoops.
 - After the browser's graphics restart, the moss and ferns vanish from the picture until a reload.
 - In a very small window, such as 320x256, the picture and the verdict cover the controls.
 - A full logbook makes the save about 150 KB, and adds a few milliseconds to each. The time lapse

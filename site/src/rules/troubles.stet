@@ -45,7 +45,7 @@ spec fn are_all_moldy(plant: Plant, world: World) -> Bool {
 }
 
 // What the verdict warns of. It gives the all-clear only if this is none. Thirst and mold on a
-// whole kind aren't Troubles, since the diary notes those.
+// whole kind aren't Troubles, because every Trouble also goes into the diary.
 pub fn warning_about(jar: Jar) -> Warning? {
   // Nobody is told that all is well while a whole kind is dying of thirst or mold.
   claim every species: Species {
