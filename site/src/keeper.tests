@@ -157,6 +157,42 @@ test "hours with the lid off aren't lived when a clock that was put back after t
   expect hours_sealed(tab) == 0
 }
 
+// See rules/terrarium.tests for how this was made. Its clock read 13:30, and a tab's starts at
+// 9:00.
+const wrong_clock_save: [u8] = embed "rules/wrong_clock_save.json"
+
+test "a save that was made with a wrong clock gains no hour as the clock is put right" {
+  set_time_limit(120s)
+  tab = return_to(woodland_after(0))
+  tab.click("Real time")
+  tab.store(:local, "terrarium", wrong_clock_save.utf8_lossy().replace("T15:00", "T10:30"))
+  tab.reload()
+  for (change, hours) in [(30m, 1), (2h, 1), (24h, 1), (24h, 25)] {
+    move_clock(tab, change)
+    expect hours_sealed(tab) == hours
+  }
+}
+
+test "an absence is told from two hours up, and in days from 48" {
+  (absence, told) = each((1h, ""), (2h, "2 hours"), (47h, "47 hours"), (48h, "2 days"))
+  tab = return_to(woodland_after(0, absence: absence))
+  if told == "" {
+    expect tab.count(css(".toast")) == 0 and hours_sealed(tab) == 1
+  } else {
+    expect tab.is_visible("Welcome back. The jar lived {told} while you were away.")
+  }
+}
+
+test "an absence of 400 days counts as 365" {
+  set_time_limit(120s)
+  tab = return_to(woodland_after(0, absence: 24h * 400))
+  expect tab.is_visible(
+    "Welcome back. The jar lived 365 days while you were away. The last snail died of stale air."
+  )
+  expect days_shown(tab) == "365"
+  expect tab.texts(css(".record")) == ["Best with all four kinds alive: 314 days"]
+}
+
 test "a year away is lived through, and its losses are told" {
   tab = return_to(woodland_after(0, sill: :north, shade: :linen, absence: 24h * 365))
   expect days_shown(tab) == "365"

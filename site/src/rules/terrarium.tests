@@ -99,6 +99,22 @@ test "one that may have been put right unseen can go back and forth again, and a
   expect [-12h, 0h, 2h].map(gap => terrarium.catch_up(now + gap)) == [0, 0, 2]
 }
 
+// The page wrote this while the clock's four fields were the terrarium's own. With the lid off, the
+// clock was put back a day. The jar was sealed after 30 hours away, and half an hour later the
+// clock was put back two more hours, to 13:30.
+const wrong_clock_save: [u8] = embed "wrong_clock_save.json"
+
+test "a save that was made with a wrong clock is written back just as it was" {
+  expect json.encode(json.decode<Terrarium>(wrong_clock_save)) == wrong_clock_save.utf8_lossy()
+}
+
+test "a save whose spare time or doubtful lag is below zero is refused" {
+  field = each(`"spare_time":`, `"doubtful_lag":`)
+  save = wrong_clock_save.utf8_lossy()
+  expect json.try_decode<Terrarium>(save) is not none
+  expect json.try_decode<Terrarium>(save.replace(field, "{field}-")) is none
+}
+
 // Lifts the lid, and does one of the things that can be done before it goes on again.
 type Opening = just_look | new_jar | plant_again | reload
 
@@ -189,6 +205,19 @@ test "the diary has a loss even if the lid comes off before the day is out" {
   terrarium.lift_lid(21)
   expect story(terrarium).reversed()[..2]
     == ["The lid came off after 21 sealed days.", "The last snail died of stale air."]
+}
+
+test "the diary says nothing of ground that's too dry for the snails" {
+  var terrarium = Terrarium(:woodland, 1, Clock.now())
+  for _ in 0..3 { terrarium.tend(:remove(:water, none)) }
+  terrarium.move_to(:north)
+  terrarium.put_lid_on(Clock.now())
+  terrarium.pass_hours(240)
+  expect terrarium.diary.entries.reversed().map(entry => "{entry.day}: {entry.in_words()}") == [
+    "9: The last snail died of thirst.",
+    "7: 7 days without being opened!",
+    "0: The lid went on.",
+  ]
 }
 
 test "however often the lid comes off, the diary tells of each season and loss once" {

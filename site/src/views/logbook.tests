@@ -80,6 +80,11 @@ test "a run lists the losses of an absence in order" {
   ]
 }
 
+test "each loss to thirst or dry soil has its advice" {
+  expect reading(dry_jar(24h * 30)).texts(css(".remedy"))
+    == List.filled(4, "Next time: Add more water, and turn the dry side under the drips.")
+}
+
 test "a run keeps the shade that it started with" {
   tab = return_to(woodland_after(1, sill: :west, shade: :lace))
   tab.click("Linen")
@@ -120,6 +125,24 @@ test "planting a run again needs a yes, and brings back its jar with the lid off
   tab.click("Logbook")
   expect headings(tab) == ["Run 2 In progress", "Run 1 Best"] and lines_of(tab, 1) == first_run
   expect tab.count(css("article button")) == 1 and tab.is_disabled("Plant it again: run 1")
+}
+
+test "a new jar and planting again give the same warning, and a no leaves the logbook open" {
+  var terrarium = woodland_after(1)
+  terrarium.lift_lid(1)
+  tab = return_to(terrarium)
+  for (controls, question, yes) in [
+    (["Snail bog"].list(), "Start a new jar?", "Start over"),
+    (["Logbook", "Plant it again: run 1"].list(), "Plant run 1 again?", "Plant it"),
+  ] {
+    for control in controls { tab.click(control) }
+    expect tab.is_visible(question)
+    expect tab.is_visible("This jar and its diary will be gone. Your record and logbook are kept.")
+    expect tab.texts(css("dialog:not(.logbook) button")) == ["Cancel", yes]
+    tab.click("Cancel")
+  }
+
+  expect headings(tab) == ["Run 1 Best"] and saved_jar(tab) == terrarium.jar
 }
 
 test "a yes to planting again doesn't replace a jar that another tab has since sealed" {

@@ -1,5 +1,5 @@
 import test_tabs { BrowserTab, css }
-import ../helpers { first_visit, fresh_woodland, return_to, terrarium_of, woodland_after }
+import ../helpers { amounts, first_visit, fresh_woodland, return_to, terrarium_of, woodland_after }
 import ../rules/jar { Jar }
 import ../rules/recipes { Recipe }
 
@@ -87,4 +87,32 @@ test "mold on the only fern is told" {
   for _ in 0..341 { jar.pass_hour() }
   expect verdict(return_to(terrarium_of(jar)))
     == "Mold is harming the ferns. Springtails eat it, and it fades on the dry side."
+}
+
+test "a missing kind is told ahead of dry ground, and then of dry soil" {
+  tab = fresh_woodland()
+  for _ in 0..3 {
+    tab.click("Remove springtails")
+    tab.click("Remove water")
+  }
+
+  lack = "There are no springtails, so this jar can't raise the record."
+  expect amounts(tab) == "2 2 48% 24 3 0 2"
+  expect verdict(tab)
+    == "{lack} The ground is too dry for the snails. "
+      + "Turn the dry side under the drips, or add more water."
+  tab.click("Remove water")
+  expect amounts(tab) == "2 2 42% 24 3 0 2"
+  expect verdict(tab) == "{lack} The soil is too dry. Only more water will mend that."
+}
+
+test "a ninth snail is told in place of the snails' dry ground" {
+  tab = fresh_woodland()
+  for _ in 0..3 { tab.click("Remove water") }
+  for _ in 0..6 { tab.click("Add snail") }
+  expect verdict(tab)
+    == "The ground is too dry for the snails. Turn the dry side under the drips, or add more water."
+  tab.click("Add snail")
+  expect verdict(tab)
+    == "The snails are taking over. They're eating the plants that make their air."
 }

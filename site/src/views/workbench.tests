@@ -1,5 +1,5 @@
 import test_tabs { css }
-import ../helpers { amounts, first_visit }
+import ../helpers { amounts, first_visit, fresh_woodland }
 
 with test_tabs
 
@@ -39,6 +39,23 @@ test "planting in a jar with no soil says what's missing" {
   tab.click("Add fern")
   expect tab.is_visible("Put some soil in first.")
   expect amounts(tab) == "0 0 0% 0 0 0 0"
+}
+
+test "a scoop that can't be added or removed is refused with its reason" {
+  set_time_limit(120s)
+  tab = fresh_woodland()
+  for (control, accepted, reason) in [
+    ("Remove soil", 1, "Things are living in that last scoop of soil."),
+    ("Remove gravel", 2, "There's none of that to take out."),
+    ("Add gravel", 4, "There's no room for any more of that."),
+  ] {
+    for _ in 0..accepted { tab.click(control) }
+    expect not tab.is_visible(reason)
+    tab.click(control)
+    expect tab.is_visible(reason)
+  }
+
+  expect amounts(tab) == "4 1 94% 24 3 18 2"
 }
 
 test "thinking better of a new jar keeps the old one" {
