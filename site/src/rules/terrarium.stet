@@ -1,6 +1,6 @@
 // All that's kept from one visit to the next: the jar, its diary, the record and the logbook.
+import format { Flat }
 import json { Json }
-import time
 import ./census { Census }
 import ./climate { Setting, Shade, Sill }
 import ./diary { Diary }
@@ -13,31 +13,22 @@ import ./run { Run, began_alike, is_up_to_date }
 import ./species { Species }
 import ./step { Planting, Step }
 import ./tending { Change, Refusal }
+import ./timekeeper {
+  Timekeeper, has_barely_moved, has_moved_past, keeps_true_time, pays_what_is_owed,
+  trusts_a_steady_clock,
+}
 import ./weather { days_a_year, hours_a_day }
 import ./world { has_all_four_kinds }
 
 // A longer absence counts as this long, so that a wrong clock can't hang the page.
 const longest_absence = days_a_year * hours_a_day
 
-// A clock that's set by hand counts as right if it's this close.
-const leeway = 5m
-
-// The clock's reading is saved this often, lid on or off, to tell how far it's later put back.
-const reading_interval = 1m
-
 // `record` is the most sealed days that any jar has had with all four kinds alive. `run` is the one
 // in progress, and `logbook` has those that are finished. `jars_replaced` counts each New jar and
-// Plant it again.
-//
-// Real time up to `caught_up_to` has been lived, or has passed with the lid off. The clock was last
-// read `spare_time` after that, and had been put back by `clock_lag`. `doubtful_lag` is a lag that
-// may or may not have been put right, while the lid was off and the page was closed.
+// Plant it again. `clock` is flat because a save has its fields at the top level.
 pub type Terrarium {
   pub readonly jar: Jar,
-  caught_up_to: Moment,
-  spare_time: time.Milliseconds = 0s,
-  clock_lag: time.Milliseconds = 0s,
-  doubtful_lag: time.Milliseconds = 0s,
+  clock: Flat<Timekeeper>,
   pub readonly diary: Diary = Diary {},
   pub readonly record: Int = 0,
   run: Run? = none,
@@ -61,18 +52,14 @@ pub type Terrarium {
   claim every method except [start_over, plant_again] { @planting() == old @planting() }
   claim every method { @jars_replaced >= old @jars_replaced }
   // Whatever the clock reads, time that's been accounted for is never given back to be lived again.
-  claim every method { @caught_up_to >= old @caught_up_to }
+  claim every method { @clock.value.caught_up_to >= old @clock.value.caught_up_to }
   // Nothing else gains or loses real time, so hurried hours come on top of real ones.
-  claim every method except [put_lid_on, catch_up, read_clock] {
-    (@caught_up_to, @spare_time, @clock_lag, @doubtful_lag)
-      == old (@caught_up_to, @spare_time, @clock_lag, @doubtful_lag)
-  }
-  claim @spare_time >= 0s and @doubtful_lag >= 0s
+  claim every method except [put_lid_on, catch_up] { @clock == old @clock }
 
 pub Terrarium is Json
 
 pub fn Terrarium.new(recipe: Recipe, seed: u32, now: Moment) -> Terrarium {
-  Terrarium { jar: Jar(recipe.world(), seed), caught_up_to: now }
+  Terrarium { jar: Jar(recipe.world(), seed), clock: Flat(Timekeeper(now)) }
 }
 
 // An older save has no log of the run that it's in, so one begins with the jar as it is now.
@@ -126,10 +113,12 @@ pub fn Terrarium.put_lid_on(edit self, now: Moment) {
   claim if old @jar.is_sealed() {
     identical(self, old self)
   } else {
-    @jar.seal?.hours == 0 and @caught_up_to == old @corrected(now) and @spare_time == 0s
+    @jar.seal?.hours == 0
+      and @clock.value.caught_up_to == old @clock.value.real_time(now)
+      and @clock.value.spare_time == 0s
   }
 
-  claim if not old @jar.is_sealed() { keeps_true_time(old self, self, now) }
+  claim if not old @jar.is_sealed() { keeps_true_time(old @clock.value, @clock.value, now) }
 
   claim if not old @jar.is_sealed() {
     @run is some(run)
@@ -141,7 +130,7 @@ pub fn Terrarium.put_lid_on(edit self, now: Moment) {
   }
 
   if @jar.is_sealed() { return }
-  @read_clock(now)
+  @clock.value.read_with_lid_off(now)
   @run = Run(@logbook.next_number(), @jar)
   @jar.put_lid_on()
   @diary.note(@jar.day(), :sealed)
@@ -347,109 +336,34 @@ pub fn Terrarium.pass_hours(edit self, hours: Int) {
   @run = run
 }
 
-// The time at the clock's last reading, allowing for its lag.
-fn Terrarium.latest(self) -> Moment { @caught_up_to + @spare_time }
-
-// A clock that has been put back keeps its lag, so that time goes on from its new reading. Once it
-// has made up the difference it's taken to be right again, and that jump isn't an absence.
-fn Terrarium.corrected(self, now: Moment) -> Moment {
-  claim result >= @latest()
-  claim if now >= @latest() { result == now }
-  claim result == now or result == @latest() or result - now <= @clock_lag
-
-  max(@latest(), if @latest() - now < leeway { now } else { now + @clock_lag })
-}
-
-// How much of the time since the last reading is taken for a doubtful lag's being put right.
-fn Terrarium.discount(self, now: Moment) -> Duration {
-  claim 0s <= result <= @doubtful_lag
-
-  passed = @corrected(now) - @latest()
-  if @doubtful_lag - passed < leeway { min(passed, @doubtful_lag) } else { 0s }
-}
-
-// Whether a terrarium that wasn't ahead of the true time still isn't, and its lag is still no more
-// than the clock's. That needs a clock that's now right, or at least as far behind as it was.
-spec fn keeps_true_time(before: Terrarium, after: Terrarium, now: Moment) -> Bool {
-  every truth: Moment {
-    if truth >= max(now, before.latest()) and (truth == now or truth - now >= before.clock_lag) {
-      after.latest() <= truth and after.clock_lag <= truth - now
-    }
-  }
-}
-
-// Leaves in `spare_time` all that the jar has yet to live.
-fn Terrarium.read_clock(edit self, now: Moment) {
-  corrected = @corrected(now)
-  passed = corrected - @latest()
-  if @jar.is_sealed() {
-    discount = @discount(now)
-    if discount > 0s { @doubtful_lag = 0s }
-    @caught_up_to += discount
-  } else {
-    // A jump of just the lag is the clock's being put right. A longer one may be only a wait.
-    if (passed - @doubtful_lag).abs() < leeway {
-      @doubtful_lag = 0s
-    } else if now - @latest() >= leeway {
-      @doubtful_lag = max(@doubtful_lag, @clock_lag)
-    }
-
-    @caught_up_to = corrected
-  }
-
-  @spare_time = corrected - @caught_up_to
-  @clock_lag = corrected - now
-}
-
-pub fn Terrarium.is_caught_up(self, now: Moment) -> Bool {
-  due = min(@caught_up_to + 1h, @latest() + reading_interval)
-  @corrected(now) - now == @clock_lag and @corrected(now) < due
-}
+pub fn Terrarium.is_caught_up(self, now: Moment) -> Bool { @clock.value.is_caught_up(now) }
 
 // A sealed jar lives an hour for each real one, whether or not the page is open. This returns how
 // many it has just lived.
 pub fn Terrarium.catch_up(edit self, now: Moment) -> Int {
-  spec away = (old self).corrected(now).micros()
-    - old @caught_up_to.micros()
-    - (old self).discount(now).micros()
-  spec an_hour = 3_600_000_000
+  spec was = old @clock.value
   claim if old @jar.is_sealed() {
-    result == min(away / an_hour, 8760) and has_lived(result, old self, self)
+    pays_what_is_owed(result, was, @clock.value, now)
+      and has_lived(result, old self, self)
+      and identical(@jar, left_alone(old @jar, result))
   } else {
-    result == 0 and differs_only_in_clock(old self, self)
+    result == 0 and identical(self, Terrarium { ..old self, clock: @clock })
   }
 
-  claim if old @jar.is_sealed() { identical(@jar, left_alone(old @jar, result)) }
-
-  // The part of an hour that's left over isn't lost.
-  claim if old @jar.is_sealed() {
-    now.micros() + @clock_lag.micros() - @caught_up_to.micros() == away % an_hour
-  }
-
-  // A clock that has never been put back has nothing taken off.
-  claim if now >= old @latest() { @clock_lag == 0s and @latest() == now }
-  claim if old @clock_lag == 0s and old @doubtful_lag == 0s { @doubtful_lag == 0s }
+  claim trusts_a_steady_clock(was, @clock.value, now)
 
   // Whatever the clock reads, an hour that has been lived is never given back to be lived again.
-  claim @caught_up_to.micros() >= old @caught_up_to.micros() + result * an_hour
-  claim keeps_true_time(old self, self, now)
+  claim has_moved_past(result, was, @clock.value) and keeps_true_time(was, @clock.value, now)
 
   // The page misses no hour by asking this first, and less than a minute of the clock.
-  claim if old @is_caught_up(now) {
-    result == 0 and @latest() - old @latest() < 1m and @clock_lag == old @clock_lag
+  claim if old @is_caught_up(now) { result == 0 and has_barely_moved(was, @clock.value) }
+
+  if not @jar.is_sealed() {
+    @clock.value.read_with_lid_off(now)
+    return 0
   }
 
-  @read_clock(now)
-  if not @jar.is_sealed() { return 0 }
-  hours = @spare_time / 1h
-  @caught_up_to += 1h * hours
-  @spare_time -= 1h * hours
-  lived = min(hours, longest_absence)
-  @pass_hours(lived)
-  lived
-}
-
-spec fn differs_only_in_clock(before: Terrarium, after: Terrarium) -> Bool {
-  Terrarium { caught_up_to, spare_time, clock_lag, doubtful_lag, .. } = after
-  identical(after, Terrarium { ..before, caught_up_to, spare_time, clock_lag, doubtful_lag })
+  hours = min(@clock.value.read_with_lid_on(now), longest_absence)
+  @pass_hours(hours)
+  hours
 }
