@@ -4,7 +4,7 @@ import json { Json }
 import ./census { Census }
 import ./climate { Setting, Shade, Sill }
 import ./diary { Diary }
-import ./jar { Jar, is_only_aired, is_only_filled_with, is_only_set_to, keeps_the_lid_on }
+import ./jar { Jar, is_only_aired, is_only_set_to, keeps_the_lid_on }
 import ./layout { pane_count }
 import ./logbook { Logbook }
 import ./promises { is_made, is_possible }
@@ -17,6 +17,7 @@ import ./timekeeper {
   Timekeeper, has_barely_moved, has_moved_past, keeps_true_time, pays_what_is_owed,
   trusts_a_steady_clock,
 }
+import ./undo { can_be_taken_back, is_act_between, is_taken_back, take_back }
 import ./weather { days_a_year, hours_a_day }
 import ./world { has_all_four_kinds }
 
@@ -164,17 +165,9 @@ pub fn Terrarium.lift_lid(edit self, days_agreed: Int) {
 
 // Whether `step` is all that has happened between the two.
 spec fn is_step_between(step: Step, before: Terrarium, after: Terrarium) -> Bool {
-  (was, now) = (before.jar, after.jar)
-  step.planting == before.planting() and differs_only_in_jar(before, after) and match step.act {
-    :tended(_, from, to) =>
-      identical(from, was) and identical(to, now) and is_only_filled_with(now.world, was, now)
-    :turned(from, to) =>
-      from == was.setting.turn and is_only_set_to(Setting { ..was.setting, turn: to }, was, now)
-    :shaded(from, to) =>
-      from == was.setting.shade and is_only_set_to(Setting { ..was.setting, shade: to }, was, now)
-    :moved(from, to) =>
-      from == was.setting.sill and is_only_set_to(Setting { ..was.setting, sill: to }, was, now)
-  }
+  step.planting == before.planting()
+    and differs_only_in_jar(before, after)
+    and is_act_between(step.act, before.jar, after.jar)
 }
 
 spec fn differs_only_in_jar(before: Terrarium, after: Terrarium) -> Bool {
@@ -226,8 +219,7 @@ pub fn Terrarium.move_to(edit self, sill: Sill) -> ignorable Step {
   Step { planting: @planting(), act: :moved(before, @jar.setting.sill) }
 }
 
-// Puts back only what the step changed, and only if that's still as the step left it. So it turns
-// back no time, and erases nothing that was done in another tab.
+// Takes back a step, unless it was made in an earlier jar. The other rules are in undo.stet.
 pub fn Terrarium.undo(edit self, step: Step) {
   // With the lid off, a step followed by Undo leaves everything exactly as it was.
   claim every earlier: Terrarium {
@@ -241,50 +233,11 @@ pub fn Terrarium.undo(edit self, step: Step) {
   claim differs_only_in_jar(old self, self)
   claim if old @jar.is_sealed() { identical(@jar.world, old @jar.world) }
 
-  spec was = old @jar
-  claim succeeds
-    == (step.planting == old @planting() and match step.act {
-      :tended(_, _, after) =>
-        not was.is_sealed() and was.hour == after.hour and was.world == after.world
-      :turned(_, after) => was.setting.turn == after
-      :shaded(_, after) => was.setting.shade == after
-      :moved(_, after) => not was.is_sealed() and was.setting.sill == after
-    })
-
-  claim if fails {
-    identical(self, old self)
-  } else {
-    match step.act {
-      :tended(_, before, _) => is_only_filled_with(before.world, was, @jar)
-      :turned(turn, _) => is_only_set_to(Setting { ..was.setting, turn }, was, @jar)
-      :shaded(shade, _) => is_only_set_to(Setting { ..was.setting, shade }, was, @jar)
-      :moved(sill, _) => is_only_set_to(Setting { ..was.setting, sill }, was, @jar)
-    }
-  }
+  claim succeeds == (step.planting == old @planting() and can_be_taken_back(step.act, old @jar))
+  claim if fails { identical(self, old self) } else { is_taken_back(step.act, old @jar, @jar) }
 
   if step.planting != @planting() { fail Refusal.changed_since }
-  match step.act {
-    :tended(_, before, after) => {
-      // This comes first, since lifting the lid wouldn't help.
-      if @jar.hour != after.hour { fail Refusal.lived_since }
-      if @jar.is_sealed() { fail Refusal.sealed_since }
-      if @jar.world != after.world { fail Refusal.changed_since }
-      @jar.put_back(before)
-    }
-    :turned(before, after) => {
-      if @jar.setting.turn != after { fail Refusal.changed_since }
-      @jar.turn(before - after)
-    }
-    :shaded(before, after) => {
-      if @jar.setting.shade != after { fail Refusal.changed_since }
-      @jar.shade(before)
-    }
-    :moved(before, after) => {
-      if @jar.setting.sill != after { fail Refusal.changed_since }
-      if @jar.is_sealed() { fail Refusal.sealed_since }
-      @jar.move_to(before)
-    }
-  }
+  take_back(edit @jar, step.act)
 }
 
 // Whether a sealed jar has lived just this many hours, and the record has kept step with it.

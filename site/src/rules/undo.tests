@@ -1,4 +1,5 @@
-import ./tending { Item, Refusal }
+import ./step { Step }
+import ./tending { Change, Item }
 import ./terrarium { Terrarium }
 
 fn woodland() -> Terrarium { Terrarium(:woodland, 1, Clock.now()) }
