@@ -6,6 +6,7 @@ import ./climate { Setting, Shade, Sill }
 import ./diary { Diary }
 import ./jar { Jar, is_only_aired, is_only_set_to, keeps_the_lid_on }
 import ./layout { pane_count }
+import ./living { is_older_by, keeps_step, live_hours }
 import ./logbook { Logbook }
 import ./promises { is_made, is_possible }
 import ./recipes { Recipe }
@@ -19,7 +20,6 @@ import ./timekeeper {
 }
 import ./undo { can_be_taken_back, is_act_between, is_taken_back, take_back }
 import ./weather { days_a_year, hours_a_day }
-import ./world { has_all_four_kinds }
 
 // A longer absence counts as this long, so that a wrong clock can't hang the page.
 const longest_absence = days_a_year * hours_a_day
@@ -242,28 +242,11 @@ pub fn Terrarium.undo(edit self, step: Step) {
 
 // Whether a sealed jar has lived just this many hours, and the record has kept step with it.
 spec fn has_lived(hours: Int, before: Terrarium, after: Terrarium) -> Bool {
-  days = after.jar.sealed_days()
-  after.jar.hour == before.jar.hour + hours
-    and after.jar.setting == before.jar.setting
-    and after.record <= max(before.record, days)
-    and (has_all_four_kinds(before.jar.world) or after.record == before.record)
-    and if has_all_four_kinds(after.jar.world) and days > before.jar.sealed_days() {
-      after.record >= days
-    }
-}
-
-// What a jar becomes by itself, with no diary or logbook to have a say.
-spec fn left_alone(jar: Jar, hours: Int) -> Jar {
-  if hours <= 0 { jar } else { an_hour_later(left_alone(jar, hours - 1)) }
-}
-
-fn an_hour_later(take jar: Jar) -> Jar {
-  jar.pass_hour()
-  jar
+  is_older_by(hours, before.jar, after.jar)
+    and keeps_step(before.record, after.record, before.jar, after.jar)
 }
 
 pub fn Terrarium.pass_hours(edit self, hours: Int) {
-  claim if old @jar.is_sealed() { identical(@jar, left_alone(old @jar, hours)) }
   claim if old @jar.is_sealed() {
     has_lived(max(0, hours), old self, self)
   } else {
@@ -271,21 +254,7 @@ pub fn Terrarium.pass_hours(edit self, hours: Int) {
   }
 
   var run = @run_in_progress() else return
-  for lived in 0..hours {
-    invariant if has_all_four_kinds(@jar.world) { has_all_four_kinds(old @jar.world) }
-    invariant identical(@jar, left_alone(old @jar, lived))
-
-    // The record and the run's log both keep step with the jar, hour by hour.
-    invariant has_lived(lived, old self, self) and is_up_to_date(run, @jar)
-
-    days_before = @jar.sealed_days()
-    news = @jar.pass_hour()
-    run.log_hour(@jar, news)
-    if @jar.sealed_days() == days_before { continue }
-    @diary.write_up(@jar, run.losses)
-    if Census(@jar.world).has_every_kind() { @record = max(@record, @jar.sealed_days()) }
-  }
-
+  live_hours(edit @jar, edit run, edit @diary, edit @record, hours)
   @run = run
 }
 
@@ -296,9 +265,7 @@ pub fn Terrarium.is_caught_up(self, now: Moment) -> Bool { @clock.value.is_caugh
 pub fn Terrarium.catch_up(edit self, now: Moment) -> Int {
   spec was = old @clock.value
   claim if old @jar.is_sealed() {
-    pays_what_is_owed(result, was, @clock.value, now)
-      and has_lived(result, old self, self)
-      and identical(@jar, left_alone(old @jar, result))
+    pays_what_is_owed(result, was, @clock.value, now) and has_lived(result, old self, self)
   } else {
     result == 0 and identical(self, Terrarium { ..old self, clock: @clock })
   }
