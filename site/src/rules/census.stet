@@ -1,13 +1,7 @@
 // A count of what's alive in the jar.
+import ./kind { Kind }
 import ./words { listed }
 import ./world { World, has_all_four_kinds }
-
-pub table Kind | label: Str    | one: Str          | many: Str {
-  moss         | "Moss"        | "cushion of moss" | "cushions of moss"
-  ferns        | "Ferns"       | "fern"            | "ferns"
-  springtails  | "Springtails" | "springtail"      | "springtails"
-  snails       | "Snails"      | "snail"           | "snails"
-}
 
 pub data Census { counts: [u16; 4] }
 

@@ -1,7 +1,8 @@
 // What has happened in a jar: a daily count of its life, and a note of anything worth telling.
 import ./causes { Cause }
-import ./census { Census, Kind }
+import ./census { Census }
 import ./jar { Jar }
+import ./kind { Kind }
 import ./run { Loss }
 import ./troubles { Trouble, troubles_of }
 import ./weather { Season, hours_a_day, season_on }

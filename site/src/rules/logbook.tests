@@ -1,7 +1,8 @@
 import json
-import ./census { Census, Kind }
+import ./census { Census }
 import ./climate { Shade, Sill }
 import ./jar { Jar }
+import ./kind { Kind }
 import ./recipes { Recipe }
 import ./run { Tally }
 import ./tending { Change, Item, Refusal }

@@ -3,6 +3,7 @@
 import ./causes { Hardship }
 import ./climate { Climate }
 import ./dice { Dice }
+import ./kind { Kind }
 import ./layout { Spot, neighbors, patch_count }
 import ./units { Units, transfer }
 import ./world { Air, Patch, World, has_ferns, has_moss, same_animals, same_matter }
@@ -12,6 +13,11 @@ import ./world { Air, Patch, World, has_ferns, has_moss, same_animals, same_matt
 pub table Plant | full_size: Int | vigor: Int | enough_light: Int | driest: Int | wettest: Int {
   moss          | 500            | 1500       | 22                | 45          | 125
   fern          | 2400           | 1700       | 32                | 28          | 96
+}
+
+pub table Plant.kind(self) -> Kind {
+  :moss => :moss
+  :fern => :ferns
 }
 
 // Plants scorch above this warmth, in tenths of a degree.

@@ -1,9 +1,11 @@
 // The log of one run, from the lid going on until it's lifted.
-import ./animals { Turnover }
+import ./animals { Death, Turnover }
 import ./causes { Cause, Peril }
-import ./census { Census, Kind }
+import ./census { Census }
 import ./jar { Jar }
+import ./kind { Kind }
 import ./nature { News }
+import ./plants { Withering }
 import ./species { Species }
 import ./weather { hours_a_day }
 import ./words { listed }
@@ -96,13 +98,12 @@ pub fn Run.log_hour(edit self, jar: Jar, news: News) {
   @count(news.turnover)
 
   day = Int(jar.seal?.hours else 0).ceil_div(hours_a_day)
-  for withering in news.witherings {
-    kind: Kind = if withering.plant == :moss { :moss } else { :ferns }
-    @note_if_last(Loss { kind, day, cause: :hardships(withering.hardships) }, jar.world)
+  for Withering { plant, hardships } in news.witherings {
+    @note_if_last(Loss { kind: plant.kind(), day, cause: :hardships(hardships) }, jar.world)
   }
 
-  for death in news.turnover.deaths {
-    @note_if_last(Loss { kind: kind_of(death.species), day, cause: :peril(death.peril) }, jar.world)
+  for Death { species, peril } in news.turnover.deaths {
+    @note_if_last(Loss { kind: species.kind(), day, cause: :peril(peril) }, jar.world)
   }
 
   if jar.sealed_days() == @days { return }
@@ -124,9 +125,4 @@ fn Run.note_if_last(edit self, loss: Loss, world: World) {
   if Census(world).count(loss.kind) == 0 and not @losses.any(it => it.kind == loss.kind) {
     @losses.push(loss)
   }
-}
-
-pub table kind_of(species: Species) -> Kind {
-  :springtail => :springtails
-  :snail      => :snails
 }

@@ -1,6 +1,13 @@
+import ./kind { Kind }
+
 pub table Species | habits: Habits {
   springtail      | springtail_habits
   snail           | snail_habits
+}
+
+pub table Species.kind(self) -> Kind {
+  :springtail => :springtails
+  :snail      => :snails
 }
 
 // Sizes are in units of carbon, times are in hours, and odds and rates are hourly, in parts per

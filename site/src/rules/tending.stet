@@ -1,10 +1,31 @@
 // What a person can put into the jar or take out of it.
+import ./census { Census }
+import ./kind { Kind }
 import ./layout { Spot, lean, ring_count, ring_of, spots }
 import ./promises { is_made, is_possible }
 import ./species { Species }
 import ./world { Patch, World, has_distinct_ids, is_uncrowded, most_scoops }
 
-pub type Item = gravel | soil | water | moss | fern | springtails | snail
+// `name` is one helping, as in "Add fern" or "Add springtails". Only living things have a `kind`.
+pub table Item | label: Str             | kind: Kind? {
+  gravel       | "Gravel"               | none
+  soil         | "Soil"                 | none
+  water        | "Water"                | none
+  moss         | Kind.moss.label        | :moss
+  fern         | Kind.ferns.label       | :ferns
+  springtails  | Kind.springtails.label | :springtails
+  snail        | Kind.snails.label      | :snails
+}
+
+// How much of it the jar has, as the workbench and the logbook give it.
+pub fn Item.amount_in(self, world: World) -> Text {
+  if @kind is some(kind) { return "{Census(world).count(kind)}" }
+  match self {
+    :gravel => "{world.gravel}"
+    :soil => "{world.soil}"
+    else => "{world.mean_moisture()}%"
+  }
+}
 
 // A living thing goes to or comes from the spot that's given, or else a suitable one. Gravel, soil
 // and water are spread evenly.

@@ -70,7 +70,7 @@ fn thirst_warning(world: World) -> Warning? {
   thirsty = Species.all.filter(species => is_stranded(species, world))
   if thirsty.is_empty() { return none }
   Warning {
-    title: "The ground is too dry for the {listed(thirsty.map(it => "{it.name}s"), "and")}",
+    title: "The ground is too dry for the {listed(thirsty.map(it => "{it.kind().name}"), "and")}",
     advice: "Turn the dry side under the drips, or add more water.",
   }
 }
@@ -87,7 +87,7 @@ fn mold_warning(world: World) -> Warning? {
 
   harmed = Plant.all.filter(plant => is_overrun(plant, world))
   if harmed.is_empty() { return none }
-  names: List<Text> = harmed.map(plant => if plant == :moss { "moss" } else { "ferns" })
+  names: List<Text> = harmed.map(plant => "{plant.kind().name}")
   Warning { title: "Mold is harming the {listed(names, "and")}", advice: Trouble.moldy.advice }
 }
 

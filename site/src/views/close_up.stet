@@ -36,8 +36,8 @@ fn sights(world: World, spot: Spot) -> Text {
     for need in Need.all {
       count =
         world.animals.count(it => it.spot == spot and it.species == species and need_of(it) == need)
-      name = "{mood(need)} {species.name}"
-      if count > 0 { seen.push(count.with_noun(name, "{name}s")) }
+      (one, many) = ("{mood(need)} {species.kind().one}", "{mood(need)} {species.kind().many}")
+      if count > 0 { seen.push(count.with_noun(one, many)) }
     }
   }
 

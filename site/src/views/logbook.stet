@@ -5,10 +5,9 @@ import ../keeper
 import ../rules/climate { Shade }
 import ../rules/diary { obituary }
 import ../rules/jar { Jar }
-import ../rules/run { Run, kind_of }
+import ../rules/run { Run }
 import ../rules/species { Species }
 import ../rules/tending { Item }
-import ./workbench { amount_of, name_of }
 
 table under(shade: Shade) -> Str {
   :bare  => "with no shade"
@@ -104,7 +103,7 @@ view RunPage(run: Run, standing: Standing) {
     }
     <div>
       for species in Species.all {
-        <p class="tally"><b>"{kind_of(species).label}: "</b>{run.tally(species).in_words()}</p>
+        <p class="tally"><b>"{species.kind().label}: "</b>{run.tally(species).in_words()}</p>
       }
     </div>
     if standing != :in_progress and run.start is :planted(_) { <PlantAgain number={run.number}/> }
@@ -132,7 +131,7 @@ view Planting(jar: Jar) {
     for item in Item.all {
       <li>
         <span class="swatch swatch-{item.name}"></span>
-        <span>"{name_of(item)} "<b>{amount_of(item, jar.world)}</b></span>
+        <span>"{item.label} "<b>{item.amount_in(jar.world)}</b></span>
       </li>
     }
   </ul>

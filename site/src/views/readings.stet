@@ -1,7 +1,7 @@
 // The notebook's pages on a sealed jar.
 import widgets/tabs
 import ../keeper
-import ../rules/census { Kind }
+import ../rules/kind { Kind }
 import ../rules/ledger { Holding, carbon_ledger, water_ledger }
 import ../rules/world { room_air }
 import ./damp_map { DampMap }

@@ -1,21 +1,9 @@
 // What's shown while the lid is off: the things to put in, and the sills to choose from.
 import icons { Icon }
 import ../keeper
-import ../rules/census { Census }
 import ../rules/climate { Sill }
 import ../rules/recipes { Recipe }
 import ../rules/tending { Item }
-import ../rules/world { World }
-
-pub table name_of(item: Item) -> Str {
-  :gravel      => "Gravel"
-  :soil        => "Soil"
-  :water       => "Water"
-  :moss        => "Moss"
-  :fern        => "Ferns"
-  :springtails => "Springtails"
-  :snail       => "Snails"
-}
 
 table hint_for(item: Item) -> Str {
   :gravel      => "Stores what drains from the soil"
@@ -32,18 +20,6 @@ table outlook_from(sill: Sill) -> Str {
   :east  => "Gentle morning sun. The forgiving choice."
   :south => "Sun all day. Fine in winter, but summer needs shade."
   :west  => "Strong afternoon sun. Watch out for heatwaves."
-}
-
-pub fn amount_of(item: Item, world: World) -> Text {
-  match item {
-    :gravel => "{world.gravel}"
-    :soil => "{world.soil}"
-    :water => "{world.mean_moisture()}%"
-    :moss => "{Census(world).count(:moss)}"
-    :fern => "{Census(world).count(:ferns)}"
-    :springtails => "{Census(world).count(:springtails)}"
-    :snail => "{Census(world).count(:snails)}"
-  }
 }
 
 pub view Workbench() {
@@ -75,7 +51,7 @@ pub view Workbench() {
 view Supply(item: Item) {
   <li>
     <span class="swatch swatch-{item.name}"></span>
-    <div class="about">{name_of(item)}<small class="hint">{hint_for(item)}</small></div>
+    <div class="about">{item.label}<small class="hint">{hint_for(item)}</small></div>
     <button
       class="icon small"
       aria-label="Remove {item.name}"
@@ -83,7 +59,7 @@ view Supply(item: Item) {
     >
       <Icon name={icons.minus}/>
     </button>
-    <output aria-label={name_of(item)}>{amount_of(item, keeper.jar.world)}</output>
+    <output aria-label={item.label}>{item.amount_in(keeper.jar.world)}</output>
     <button
       class="icon small"
       aria-label="Add {item.name}"
