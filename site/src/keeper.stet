@@ -11,7 +11,6 @@ import ./rules/jar { keeps_the_lid_on }
 import ./rules/recipes { Recipe }
 import ./rules/tending { Change }
 import ./rules/terrarium { Terrarium }
-import ./rules/troubles { warning_about }
 import ./rules/weather { hours_a_day }
 
 // On top of real time, the jar lives `hours` more at each `tick`.
@@ -38,7 +37,6 @@ live saved = storage.slot("terrarium", @first_terrarium, shows_notice: false)
 
 pub live jar = @saved.value.jar
 pub live census = Census(@jar.world)
-pub live warning = warning_about(@jar)
 pub live diary = @saved.value.diary
 pub live record = @saved.value.record
 pub live run_in_progress = @saved.value.run_in_progress()

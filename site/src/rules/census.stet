@@ -1,6 +1,5 @@
 // A count of what's alive in the jar.
 import ./kind { Kind }
-import ./words { listed }
 import ./world { World, has_all_four_kinds }
 
 pub data Census { counts: [u16; 4] }
@@ -30,15 +29,4 @@ pub fn Census.in_words(self) -> Text {
   living = Kind.all.filter(kind => @count(kind) > 0)
   if living.is_empty() { return "nothing alive" }
   living.map(kind => @count(kind).with_noun(kind.one, kind.many)).join(", ")
-}
-
-// Names each kind that the jar lacks.
-pub fn Census.lack_in_words(self) -> Text? {
-  others = [Kind.ferns, :springtails, :snails].filter(kind => @count(kind) == 0)
-  names = listed(others.map(kind => "{kind.many}"), "or")
-  if @count(:moss) == 0 {
-    if others.is_empty() { "There's no moss" } else { "There's no moss, and no {names}" }
-  } else {
-    if others.is_empty() { none } else { "There are no {names}" }
-  }
 }

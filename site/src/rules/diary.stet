@@ -5,6 +5,7 @@ import ./jar { Jar }
 import ./kind { Kind }
 import ./run { Loss }
 import ./troubles { Trouble, troubles_of }
+import ./verdict { remark_on }
 import ./weather { Season, hours_a_day, season_on }
 
 // Older counts and entries are forgotten, so that the save stays small.
@@ -46,7 +47,10 @@ pub fn Diary.write_up(edit self, jar: Jar, losses: [Loss]) {
 
   @note_season(day - 1, day)
   if days is 7 | 30 | 100 or days % 365 == 0 { @note(day, :milestone(days)) }
-  for trouble in troubles_of(jar) { @note_if_news(day, :trouble(trouble)) }
+  for trouble in troubles_of(jar) {
+    if remark_on(:trouble(trouble)).has_heading { @note_if_news(day, :trouble(trouble)) }
+  }
+
   @note_life(day, today, losses)
 
   @count(today)
@@ -76,8 +80,6 @@ fn Diary.note_life(edit self, day: Int, today: Census, losses: [Loss]) {
 }
 
 fn Diary.note_if_news(edit self, day: Int, event: Event) {
-  // These two last for good, and a kind's dying out has its own entry.
-  if event is :trouble(:no_plants | :no_animals) { return }
   if not @entries.any(entry => entry.event == event and entry.day > day - quiet_days) {
     @note(day, event)
   }
@@ -89,7 +91,7 @@ pub fn Entry.in_words(self) -> Text {
     :opened(days) => "The lid came off after {days.with_noun("sealed day", "sealed days")}."
     :milestone(days) => "{days.with_commas()} days without being opened!"
     :season(season) => "{season.label} came."
-    :trouble(trouble) => "{trouble.title}."
+    :trouble(trouble) => "{remark_on(:trouble(trouble)).title}."
     :snail_hatched => "A snail hatched."
     :died_out(kind) => obituary(kind, @cause)
   }

@@ -2,6 +2,7 @@
 import icons { Icon }
 import ../keeper { Pace }
 import ../rules/climate { Shade }
+import ../rules/verdict { verdict_on }
 import ../rules/weather { hours_a_day, season_on, weather_on }
 
 const eighth_of_a_turn = 3
@@ -81,25 +82,13 @@ pub view Pacing() {
   </div>
 }
 
-// Any kinds that are missing, and then the most urgent trouble and what to do about it.
 pub view Verdict() {
-  live lack = keeper.census.lack_in_words()
-  live is_troubled = @lack is not none or keeper.warning is not none
+  live verdict = verdict_on(keeper.jar)
 
-  <p class="verdict" class.troubled={@is_troubled} role="status">
-    if @lack is some(lack) {
-      <span class="lack">"{lack}, so this jar can't raise the record. "</span>
-    }
-    if keeper.warning is some(warning) {
-      if warning.title is some(title) { <strong>"{title}. "</strong> }
-      {warning.advice}
-    } else if not @is_troubled and keeper.jar.is_sealed() {
-      <strong>"Nothing needs doing. "</strong>
-      "Come back whenever you like. Life goes on."
-    } else if not @is_troubled {
-      <strong>"This looks promising. "</strong>
-      "Time stands still until the lid is on."
-    }
+  <p class="verdict" class.troubled={not @verdict.is_all_clear} role="status">
+    if @verdict.lack is some(lack) { <span class="lack">"{lack}. "</span> }
+    if @verdict.heading is some(heading) { <strong>"{heading}. "</strong> }
+    {@verdict.advice}
   </p>
 }
 
