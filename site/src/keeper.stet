@@ -45,7 +45,7 @@ pub live is_save_unreadable = @saved.is_unreadable
 pub live has_saving_failed = @saved.has_failed
 
 var history = History()
-pub live latest_step = @history.latest(@saved.value.planting())
+pub live latest_step = @history.latest(@saved.value.jar_id())
 
 fn new_seed() -> u32 { u32(Random.below(1 << 32)) }
 

@@ -1,5 +1,5 @@
 // The steps that Undo has yet to take back.
-import ./step { Planting, Step }
+import ./step { JarId, Step }
 
 const most_steps = 10
 
@@ -10,18 +10,18 @@ pub type History { steps: List<Step>, drag: Step? = none }
 pub fn History.new() -> History { History { steps: [] } }
 
 // The step that Undo would take back. Those of an earlier jar are out of its reach.
-pub fn History.latest(self, planting: Planting) -> Step? {
-  claim if result is some(step) { step.planting == planting }
+pub fn History.latest(self, jar_id: JarId) -> Step? {
+  claim if result is some(step) { step.jar_id == jar_id }
 
   step = if @drag is some(drag) and not drag.changed_nothing() { drag } else { try @steps.last() }
-  if step.planting == planting { step } else { none }
+  if step.jar_id == jar_id { step } else { none }
 }
 
 pub fn History.record(edit self, step: Step) {
   claim if step.changed_nothing() {
     identical(self, old self)
   } else {
-    @latest(step.planting) == step
+    @latest(step.jar_id) == step
   }
 
   if step.changed_nothing() { return }

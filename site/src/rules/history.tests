@@ -8,7 +8,7 @@ fn woodland() -> Terrarium { Terrarium(:woodland, 1, Clock.now()) }
 
 // Returns false if there's nothing to undo.
 fn undo(edit terrarium: Terrarium, edit history: History) -> Bool {
-  terrarium.undo(history.latest(terrarium.planting()) else return false)
+  terrarium.undo(history.latest(terrarium.jar_id()) else return false)
   history.drop_latest()
   true
 }

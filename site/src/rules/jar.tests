@@ -3,7 +3,8 @@ import sha256
 import ./causes { Hardship }
 import ./helpers { ground_of }
 import ./recipes { Recipe }
-import ./tending { Item, Refusal }
+import ./refusal { Refusal }
+import ./tending { Item }
 import ./world { Patch }
 
 fn sealed_for(hours: Int, recipe: Recipe = :woodland) -> Jar {

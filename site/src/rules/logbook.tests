@@ -4,8 +4,9 @@ import ./climate { Shade, Sill }
 import ./jar { Jar }
 import ./kind { Kind }
 import ./recipes { Recipe }
+import ./refusal { Refusal }
 import ./run { Tally }
-import ./tending { Change, Item, Refusal }
+import ./tending { Change, Item }
 import ./terrarium { Terrarium }
 
 fn woodland(sill: Sill, shade: Shade) -> Terrarium {
@@ -202,7 +203,7 @@ test "a save whose births and deaths don't add up is refused" {
   expect json.try_decode<Terrarium>(saved.replace(`"born":7`, `"born":8`)) is none
 }
 
-// The last build wrote this. It's the woodland on North under Linen, after 30 sealed days.
+// The page wrote this before there was a logbook. It's the woodland on North under Linen, after 30 sealed days.
 const older_save: [u8] = embed "older_save.json"
 
 test "an older save keeps its record and diary, and its run is logged from then on" {

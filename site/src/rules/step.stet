@@ -6,7 +6,7 @@ import ./tending { Change }
 
 // Tells a jar from those that it replaced, even one that was planted from the same run. `number` is
 // how many jars came before it.
-pub data Planting { number: Int, seed: u32 }
+pub data JarId { number: Int, seed: u32 }
 
 pub type Act =
   | tended(change: Change, before: Jar, after: Jar)
@@ -14,7 +14,7 @@ pub type Act =
   | shaded(before: Shade, after: Shade)
   | moved(before: Sill, after: Sill)
 
-pub data Step { planting: Planting, act: Act }
+pub data Step { jar_id: JarId, act: Act }
 
 pub fn Step.changed_nothing(self) -> Bool {
   match @act {
@@ -28,8 +28,8 @@ pub fn Step.changed_nothing(self) -> Bool {
 // Two turns as one, unless another tab has turned or replaced the jar between them.
 pub fn Step.followed_by(self, later: Step) -> Step? {
   (:turned(start, paused), :turned(resumed, end)) = (@act, later.act) else return none
-  if paused != resumed or @planting != later.planting { return none }
-  Step { planting: @planting, act: :turned(start, end) }
+  if paused != resumed or @jar_id != later.jar_id { return none }
+  Step { jar_id: @jar_id, act: :turned(start, end) }
 }
 
 pub fn Step.in_words(self) -> Text {

@@ -3,6 +3,7 @@ import ./census { Census }
 import ./kind { Kind }
 import ./layout { Spot, lean, ring_count, ring_of, spots }
 import ./promises { is_made, is_possible }
+import ./refusal { Refusal }
 import ./species { Species }
 import ./world { Patch, World, has_distinct_ids, is_uncrowded, most_scoops }
 
@@ -30,21 +31,6 @@ pub fn Item.amount_in(self, world: World) -> Text {
 // A living thing goes to or comes from the spot that's given, or else a suitable one. Gravel, soil
 // and water are spread evenly.
 pub type Change = add(Item, Spot?) | remove(Item, Spot?)
-
-pub table Refusal | reason: Str {
-  no_room         | "There's no room for any more of that."
-  none_left       | "There's none of that to take out."
-  no_soil         | "Put some soil in first."
-  already_growing | "That's already growing there."
-  soil_in_use     | "Things are living in that last scoop of soil."
-  lid_on          | "Lift the lid first."
-  count_went_up   | "The count has gone up since you were asked, so the lid is still on."
-  run_gone        | "That run is no longer in the logbook."
-  start_unknown   | "That run's start is unknown, so it can't be planted again."
-  sealed_since    | "That can't be undone while the lid is on."
-  lived_since     | "That can't be undone, because the jar has lived on since then."
-  changed_since   | "That can't be undone, because the jar has since been changed in another tab."
-}
 
 // These two are for each patch.
 const humus_in_a_scoop = 190

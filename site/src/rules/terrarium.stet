@@ -10,10 +10,11 @@ import ./living { is_older_by, keeps_step, live_hours }
 import ./logbook { Logbook }
 import ./promises { is_made, is_possible }
 import ./recipes { Recipe }
+import ./refusal { Refusal }
 import ./run { Run, began_alike, is_up_to_date }
 import ./species { Species }
-import ./step { Planting, Step }
-import ./tending { Change, Refusal }
+import ./step { JarId, Step }
+import ./tending { Change }
 import ./timekeeper {
   Timekeeper, has_barely_moved, has_moved_past, keeps_true_time, pays_what_is_owed,
   trusts_a_steady_clock,
@@ -50,7 +51,7 @@ pub type Terrarium {
   claim every method { @record >= old @record }
   claim every method except [pass_hours, catch_up] { @record == old @record }
   // A jar's number is never used again, so no step outlasts its jar.
-  claim every method except [start_over, plant_again] { @planting() == old @planting() }
+  claim every method except [start_over, plant_again] { @jar_id() == old @jar_id() }
   claim every method { @jars_replaced >= old @jars_replaced }
   // Whatever the clock reads, time that's been accounted for is never given back to be lived again.
   claim every method { @clock.value.caught_up_to >= old @clock.value.caught_up_to }
@@ -74,12 +75,12 @@ pub fn Terrarium.run_in_progress(self) -> Run? {
   @run else Run(@logbook.next_number(), @jar)
 }
 
-pub fn Terrarium.planting(self) -> Planting { Planting { number: @jars_replaced, seed: @jar.seed } }
+pub fn Terrarium.jar_id(self) -> JarId { JarId { number: @jars_replaced, seed: @jar.seed } }
 
 pub fn Terrarium.start_over(edit self, recipe: Recipe, seed: u32) {
   claim succeeds == not old @jar.is_sealed()
   claim if fails { identical(self, old self) } else { not @jar.is_sealed() }
-  claim if succeeds { @planting().number > old @planting().number }
+  claim if succeeds { @jar_id().number > old @jar_id().number }
 
   if @jar.is_sealed() { fail Refusal.lid_on }
   @jar = Jar(recipe.world(), seed)
@@ -99,7 +100,7 @@ pub fn Terrarium.plant_again(edit self, number: Int) {
   }
 
   claim if succeeds { not @jar.is_sealed() and @diary == Diary {} }
-  claim if succeeds { @planting().number > old @planting().number }
+  claim if succeeds { @jar_id().number > old @jar_id().number }
 
   if @jar.is_sealed() { fail Refusal.lid_on }
   run = @logbook.find(number) else fail Refusal.run_gone
@@ -165,7 +166,7 @@ pub fn Terrarium.lift_lid(edit self, days_agreed: Int) {
 
 // Whether `step` is all that has happened between the two.
 spec fn is_step_between(step: Step, before: Terrarium, after: Terrarium) -> Bool {
-  step.planting == before.planting()
+  step.jar_id == before.jar_id()
     and differs_only_in_jar(before, after)
     and is_act_between(step.act, before.jar, after.jar)
 }
@@ -187,7 +188,7 @@ pub fn Terrarium.tend(edit self, change: Change) -> ignorable Step {
   if @jar.is_sealed() { fail Refusal.lid_on }
   before = @jar
   @jar.tend(change)
-  Step { planting: @planting(), act: :tended(change, before, @jar) }
+  Step { jar_id: @jar_id(), act: :tended(change, before, @jar) }
 }
 
 pub fn Terrarium.turn(edit self, panes: Int) -> ignorable Step {
@@ -197,7 +198,7 @@ pub fn Terrarium.turn(edit self, panes: Int) -> ignorable Step {
 
   before = @jar.setting.turn
   @jar.turn(panes)
-  Step { planting: @planting(), act: :turned(before, @jar.setting.turn) }
+  Step { jar_id: @jar_id(), act: :turned(before, @jar.setting.turn) }
 }
 
 pub fn Terrarium.shade(edit self, shade: Shade) -> ignorable Step {
@@ -206,7 +207,7 @@ pub fn Terrarium.shade(edit self, shade: Shade) -> ignorable Step {
 
   before = @jar.setting.shade
   @jar.shade(shade)
-  Step { planting: @planting(), act: :shaded(before, @jar.setting.shade) }
+  Step { jar_id: @jar_id(), act: :shaded(before, @jar.setting.shade) }
 }
 
 pub fn Terrarium.move_to(edit self, sill: Sill) -> ignorable Step {
@@ -216,7 +217,7 @@ pub fn Terrarium.move_to(edit self, sill: Sill) -> ignorable Step {
 
   before = @jar.setting.sill
   @jar.move_to(sill)
-  Step { planting: @planting(), act: :moved(before, @jar.setting.sill) }
+  Step { jar_id: @jar_id(), act: :moved(before, @jar.setting.sill) }
 }
 
 // Takes back a step, unless it was made in an earlier jar. The other rules are in undo.stet.
@@ -233,10 +234,10 @@ pub fn Terrarium.undo(edit self, step: Step) {
   claim differs_only_in_jar(old self, self)
   claim if old @jar.is_sealed() { identical(@jar.world, old @jar.world) }
 
-  claim succeeds == (step.planting == old @planting() and can_be_taken_back(step.act, old @jar))
+  claim succeeds == (step.jar_id == old @jar_id() and can_be_taken_back(step.act, old @jar))
   claim if fails { identical(self, old self) } else { is_taken_back(step.act, old @jar, @jar) }
 
-  if step.planting != @planting() { fail Refusal.changed_since }
+  if step.jar_id != @jar_id() { fail Refusal.changed_since }
   take_back(edit @jar, step.act)
 }
 

@@ -1,8 +1,8 @@
 // When a step can be taken back, and what that does to the jar.
 import ./climate { Setting }
 import ./jar { Jar, is_only_filled_with, is_only_set_to }
+import ./refusal { Refusal }
 import ./step { Act }
-import ./tending { Refusal }
 
 // Puts back only what the act changed, and only if that's still as the act left it. So it turns
 // back no time, and erases nothing that was done in another tab.

@@ -83,7 +83,7 @@ view RunPage(run: Run, standing: Standing) {
       }
     </p>
     match run.start {
-      :planted(jar) => <Planting jar={jar}/>
+      :planted(jar) => <StartingJar jar={jar}/>
       :unknown(days) => <p class="start hint">
         "Its start is unknown, so it can't be planted again. It's logged from day {(days + 1).with_commas()}."
       </p>
@@ -123,7 +123,7 @@ view PlantAgain(number: Int) {
   </div>
 }
 
-view Planting(jar: Jar) {
+view StartingJar(jar: Jar) {
   <p class="start hint">
     "Sealed on the {jar.setting.sill.label} sill, {under(jar.setting.shade)}."
   </p>

@@ -78,7 +78,7 @@ fn release(event: PointerEvent) {
   held = @gesture else return
   if held.pointer != event.id { return }
   @gesture = none
-  if held.is_tap { touch(point_of(event)) }
+  if held.is_tap { tap_at(point_of(event)) }
 }
 
 // A browser follows a finger's tap with a click on whatever is under it by then, such as the card
@@ -97,7 +97,8 @@ fn yield_to_pinches() {
   document.on_touchstart(event => if event.touches.size > 1 { @gesture = none }, passive: true)
 }
 
-fn touch(point: Point) {
+// A tap is a press that didn't wander, by a finger or the mouse.
+fn tap_at(point: Point) {
   if is_on_lid(point, keeper.jar.is_sealed()) { return keeper.handle_lid() }
   turn = F64(keeper.jar.setting.turn * degrees_per_pane)
   @chosen = Level { y: ground_y(keeper.jar.world), turn }.spot_at(point)
