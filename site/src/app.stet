@@ -2,6 +2,7 @@ import widgets/dialog
 import widgets/toasts
 import widgets/tooltips
 import ./keeper
+import ./pace
 import ./rules/terrarium { Terrarium }
 import ./views/logbook { LogbookButton, LogbookSheet }
 import ./views/readings { Readings }
@@ -15,12 +16,12 @@ claim before keeper.lift_lid(_) { dialog.confirm returned true }
 claim before keeper.start_over(_) { dialog.confirm returned true }
 claim before keeper.plant_again(_) { dialog.confirm returned true }
 
-// There's no other way to open the jar or to replace it. `set_pace` saves only the pace.
+// There's no other way to open the jar or to replace it. `pace.choose` saves only the pace.
 claim never uses Terrarium.lift_lid except [keeper.lift_lid]
 claim never uses Terrarium.start_over except [keeper.start_over]
 claim never uses Terrarium.plant_again except [keeper.plant_again]
 
-claim never uses Storage.set except [keeper.save, keeper.lift_lid, keeper.set_pace]
+claim never uses Storage.set except [keeper.save, keeper.lift_lid, pace.choose]
 
 // What a person does takes effect now, and never reaches back into time that they were away.
 claim before Terrarium.turn(_, _) { keeper.catch_up() called }

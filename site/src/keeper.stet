@@ -1,36 +1,15 @@
-// The page's state, and all that a person can do to it. The saved terrarium is the only copy, so
-// every tab shows the same jar. Only the steps to undo are a tab's own.
+// The saved terrarium, and each way of changing it. The save is the only copy, so every tab shows
+// the same jar. Only the steps to undo are a tab's own.
 import storage
-import widgets/dialog
-import widgets/toasts
+import ./notices { announce, attempt }
+import ./pace
 import ./rules/census { Census }
 import ./rules/climate { Shade, Sill }
-import ./rules/diary { obituary }
 import ./rules/history { History }
 import ./rules/jar { keeps_the_lid_on }
 import ./rules/recipes { Recipe }
 import ./rules/tending { Change }
 import ./rules/terrarium { Terrarium }
-import ./rules/weather { hours_a_day }
-
-// On top of real time, the jar lives `hours` more at each `tick`.
-pub table Pace | label: Str   | meaning: Str                                      | hours: Int | tick: Duration {
-  real_time    | "Real time"  | "A day takes a day, as it does while you're away" | 0          | 1h
-  watch        | "Watch"      | "An hour a second"                                | 1          | 1s
-  time_lapse   | "Time lapse" | "Two days a second"                               | 12         | 250ms
-}
-
-// A liking for real time is kept for the next visit, but a time lapse isn't.
-live likes_real_time = storage.slot("likes real time", false, shows_notice: false)
-var is_time_lapse = false
-
-pub live pace: Pace = if @is_time_lapse {
-  :time_lapse
-} else if @likes_real_time.value {
-  :real_time
-} else {
-  :watch
-}
 
 var first_terrarium = Terrarium(:woodland, new_seed(), Clock.now())
 live saved = storage.slot("terrarium", @first_terrarium, shows_notice: false)
@@ -74,51 +53,18 @@ fn without_opening<R: Owned, E>(
 }
 
 pub fn tend(change: Change) {
-  @history.record(look_after(it => it.tend(change))) catch refusal { toasts.show(refusal.reason) }
+  attempt(() => @history.record(look_after(it => it.tend(change))))
 }
 
 pub fn move_to(sill: Sill) { @history.record(look_after(it => it.move_to(sill))) }
 
-pub action ask_to_start_over(recipe: Recipe) {
-  skip if running
-
-  detail = "This jar and its diary will be gone. Your record and logbook are kept."
-  if await dialog.confirm(
-    "Start a new jar?",
-    detail: detail,
-    accept: "Start over",
-    is_destructive: true,
-  ) {
-    start_over(recipe)
-  }
-}
-
 pub fn start_over(recipe: Recipe) {
   seed = new_seed()
-  look_after(it => it.start_over(recipe, seed)) catch refusal { toasts.show(refusal.reason) }
+  attempt(() => look_after(it => it.start_over(recipe, seed)))
 }
 
 // Returns whether the run was planted.
-pub fn ask_to_plant_again(number: Int) -> Bool {
-  detail = "This jar and its diary will be gone. Your record and logbook are kept."
-  is_agreed = await dialog.confirm(
-    "Plant run {number} again?",
-    detail: detail,
-    accept: "Plant it",
-    is_destructive: true,
-  )
-
-  is_agreed and plant_again(number)
-}
-
-pub fn plant_again(number: Int) -> Bool {
-  look_after(it => it.plant_again(number)) catch refusal {
-    toasts.show(refusal.reason)
-    return false
-  }
-
-  true
-}
+pub fn plant_again(number: Int) -> Bool { attempt(() => look_after(it => it.plant_again(number))) }
 
 pub fn turn(panes: Int) { @history.record(look_after(it => it.turn(panes))) }
 
@@ -131,87 +77,25 @@ pub fn shade(choice: Shade) { @history.record(look_after(it => it.shade(choice))
 
 pub fn undo() {
   step = @latest_step else return
-  look_after(it => it.undo(step)) catch refusal {
-    toasts.show(refusal.reason)
-    return
-  }
-
-  @history.drop_latest()
+  if attempt(() => look_after(it => it.undo(step))) { @history.drop_latest() }
 }
 
-pub fn handle_lid() {
-  if @jar.is_sealed() { ask_to_lift_lid() } else { put_lid_on() }
-}
-
-fn put_lid_on() {
+pub fn put_lid_on() {
   now = Clock.now()
   look_after(it => it.put_lid_on(now))
-  @is_time_lapse = false
+  pace.end_time_lapse()
   Window.scroll("html", 0, 0)
-}
-
-action ask_to_lift_lid() {
-  skip if running
-
-  days = @jar.sealed_days()
-  count = days.with_noun("sealed day", "sealed days")
-  detail = "Fresh air gets in and you can replant, but the count of {count} goes back to zero."
-  if await dialog.confirm(
-    "Lift the lid?",
-    detail: detail,
-    accept: "Lift it",
-    decline: "Leave it on",
-    is_destructive: true,
-  ) {
-    lift_lid(days)
-  }
 }
 
 pub fn lift_lid(days_agreed: Int) {
   catch_up()
-  @saved.change(it => it.lift_lid(days_agreed)) catch refusal { toasts.show(refusal.reason) }
+  attempt(() => @saved.change(it => it.lift_lid(days_agreed)))
 }
 
-pub fn set_pace(choice: Pace) {
-  @is_time_lapse = choice == :time_lapse
-  @likes_real_time.set(choice == :real_time)
-}
-
-// Time is hurried along only while someone can see it.
-task hurry_time {
-  run while @jar.is_sealed() and @pace != :real_time and not ask_to_lift_lid.running
-  restart on @pace
-
-  var due = Clock.monotonic()
-  loop {
-    // A full logbook takes longer to save, so that time comes out of the wait.
-    now = Clock.monotonic()
-    due = max(due + @pace.tick, now)
-    await sleep(due - now)
-    if Window.is_visible() { pass_hours(@pace.hours) }
-  }
-}
-
-fn pass_hours(hours: Int) {
+pub fn pass_hours(hours: Int) {
   before = @census
   save(it => it.pass_hours(hours))
   announce_since(before)
-}
-
-// An absence and its losses share one notice, which stays for longer if it has more to say.
-fn announce_since(before: Census, hours_away: Int = 0) {
-  losses = (@run_in_progress?.losses else []).filter(loss => before.count(loss.kind) > 0)
-  var news = losses.map(loss => obituary(loss.kind, loss.cause))
-  if hours_away >= 2 { news.insert(0, welcome_back(hours_away)) }
-  if news.is_empty() { return }
-  toasts.show(
-    news.join(" "),
-    kind: if losses.is_empty() { :info } else { :warning },
-    duration: 5s + 5s * news.size,
-  )
-
-  // A loss ends a time lapse, so that there's a chance to save what's left.
-  if not losses.is_empty() { @is_time_lapse = false }
 }
 
 task follow_real_time {
@@ -229,7 +113,10 @@ fn catch_up() {
   announce_since(before, hours_away: save(it => it.catch_up(now)))
 }
 
-fn welcome_back(hours: Int) -> Text {
-  absence = if hours < 48 { "{hours} hours" } else { "{hours / hours_a_day} days" }
-  "Welcome back. The jar lived {absence} while you were away."
+fn announce_since(before: Census, hours_away: Int = 0) {
+  losses = (@run_in_progress?.losses else []).filter(loss => before.count(loss.kind) > 0)
+  announce(losses, hours_away)
+
+  // A loss ends a time lapse, so that there's a chance to save what's left.
+  if not losses.is_empty() { pace.end_time_lapse() }
 }

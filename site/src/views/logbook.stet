@@ -2,6 +2,7 @@
 import icons { Icon }
 import widgets/dialog
 import ../keeper
+import ../questions
 import ../rules/climate { Shade }
 import ../rules/diary { obituary }
 import ../rules/jar { Jar }
@@ -19,12 +20,7 @@ type Standing = in_progress | finished | best
 
 var is_open = false
 
-// The logbook closes, to show the jar that it has brought back.
-action replant(number: Int) {
-  skip if running
-
-  if await keeper.ask_to_plant_again(number) { @is_open = false }
-}
+pub fn close_logbook() { @is_open = false }
 
 pub view LogbookButton() {
   <button class="small" on.click={@is_open = true}>
@@ -38,11 +34,11 @@ pub view LogbookSheet() {
       side={:right}
       class="logbook"
       aria-label="Logbook of runs"
-      on.close={@is_open = false}
+      on.close={close_logbook()}
     >
       <div class="heading top">
         <h2>"Logbook"</h2>
-        <button class="icon ghost" aria-label="Close the logbook" on.click={@is_open = false}>
+        <button class="icon ghost" aria-label="Close the logbook" on.click={close_logbook()}>
           <Icon name={icons.x}/>
         </button>
       </div>
@@ -115,7 +111,7 @@ view PlantAgain(number: Int) {
     <button
       aria-label="Plant it again: run {number}"
       disabled={keeper.jar.is_sealed()}
-      on.click={replant(number)}
+      on.click={questions.ask_to_plant_again(number)}
     >
       <Icon name={icons.sprout}/>"Plant it again"
     </button>

@@ -1,10 +1,12 @@
 // The canvas that shows the jar.
 import browser
 import ../keeper
+import ../pace
 import ../paint/brush { Pen }
 import ../paint/motion { Manner }
 import ../paint/scene { Scene }
 import ../paint/space { Camera, Level, Point, ground_y, is_on_lid }
+import ../questions
 import ../rules/census { Census }
 import ../rules/layout { Spot, degrees_per_pane, patch_count }
 import ./close_up { CloseUp }
@@ -33,7 +35,7 @@ fn animate(canvas: HTMLCanvasElement) {
     now = await Window.next_frame()
     if now - last_frame < idle_frame_ms and @gesture is none { continue }
     manner = Manner {
-      is_time_lapse: keeper.pace == :time_lapse and keeper.jar.is_sealed(),
+      is_time_lapse: pace.chosen == :time_lapse and keeper.jar.is_sealed(),
       is_calm: Window.matches_media("(prefers-reduced-motion: reduce)"),
     }
 
@@ -99,7 +101,7 @@ fn yield_to_pinches() {
 
 // A tap is a press that didn't wander, by a finger or the mouse.
 fn tap_at(point: Point) {
-  if is_on_lid(point, keeper.jar.is_sealed()) { return keeper.handle_lid() }
+  if is_on_lid(point, keeper.jar.is_sealed()) { return questions.handle_lid() }
   turn = F64(keeper.jar.setting.turn * degrees_per_pane)
   @chosen = Level { y: ground_y(keeper.jar.world), turn }.spot_at(point)
 }

@@ -1,6 +1,8 @@
 // What's shown while the lid is on: the count of days, and all that can be done from outside.
 import icons { Icon }
-import ../keeper { Pace }
+import ../keeper
+import ../pace { Pace }
+import ../questions
 import ../rules/climate { Shade }
 import ../rules/verdict { verdict_on }
 import ../rules/weather { hours_a_day, season_on, weather_on }
@@ -69,13 +71,13 @@ pub view Pacing() {
   <div class="control" role="group" aria-label="Time">
     <span>"Time"</span>
     <div class="segmented">
-      for pace in Pace.all {
+      for choice in Pace.all {
         <button
-          aria-pressed={keeper.pace == pace}
-          data-tip={pace.meaning}
-          on.click={keeper.set_pace(pace)}
+          aria-pressed={pace.chosen == choice}
+          data-tip={choice.meaning}
+          on.click={pace.choose(choice)}
         >
-          {pace.label}
+          {choice.label}
         </button>
       }
     </div>
@@ -95,7 +97,7 @@ pub view Verdict() {
 pub view LidButton() {
   live is_sealed = keeper.jar.is_sealed()
 
-  <button class="lid" class.primary={not @is_sealed} on.click={keeper.handle_lid()}>
+  <button class="lid" class.primary={not @is_sealed} on.click={questions.handle_lid()}>
     if @is_sealed { "Lift the lid" } else { "Put the lid on" }
   </button>
 }

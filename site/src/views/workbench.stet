@@ -1,6 +1,7 @@
 // What's shown while the lid is off: the things to put in, and the sills to choose from.
 import icons { Icon }
 import ../keeper
+import ../questions
 import ../rules/climate { Sill }
 import ../rules/recipes { Recipe }
 import ../rules/tending { Item }
@@ -74,7 +75,7 @@ pub view FreshStarts() {
   <div class="row hint" role="group" aria-label="New jar">
     "New jar:"
     for recipe in Recipe.all {
-      <button class="link" on.click={keeper.ask_to_start_over(recipe)}>{recipe.label}</button>
+      <button class="link" on.click={questions.ask_to_start_over(recipe)}>{recipe.label}</button>
     }
   </div>
 }
