@@ -4,11 +4,13 @@ import widgets/tooltips
 import ./keeper
 import ./pace
 import ./rules/terrarium { Terrarium }
+import ./views/controls { LidButton, Pacing, Shading, Turning }
+import ./views/count { Record, SealedDays }
 import ./views/logbook { LogbookButton, LogbookSheet }
 import ./views/readings { Readings }
 import ./views/stage { Stage }
 import ./views/undo { undo_on_shortcut }
-import ./views/vigil { LidButton, Pacing, Record, SealedDays, Shading, Turning, Verdict }
+import ./views/verdict { Verdict }
 import ./views/workbench { FreshStarts, Workbench }
 
 // None of these can be undone, so each needs a yes.

@@ -1,17 +1,3 @@
-.count { display: flex; align-items: center; gap: 0.8rem }
-
-.count strong {
-  color: var(--primary-text);
-  font: 700 3.6rem / 1 var(--font-heading);
-  font-variant-numeric: lining-nums tabular-nums;
-}
-
-.control {
-  display: grid;
-  grid-template-columns: 3.2rem minmax(0, 1fr);
-  align-items: center;
-}
-
 .verdict {
   flex: 1;
   padding-inline-start: 0.7rem;
@@ -24,5 +10,3 @@
 .verdict.troubled { border-color: #d9822b }
 .verdict strong { display: block; color: var(--foreground); font-size: 0.875rem }
 .lack { display: block; color: light-dark(#a5401c, #f0a07c) }
-
-.lid { flex: none; min-height: 2.75rem }
