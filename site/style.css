@@ -5,12 +5,24 @@
 :root {
   --font-heading: "Iowan Old Style", "Palatino Linotype", Palatino, Georgia, "Liberation Serif", serif;
   --paper: light-dark(#faf6ec, #1c1f1b);
+
+  /* The notices and the help are placed by these sizes, so that they stay clear of Undo and of the
+     notebook. `--undo-bottom` is how far Undo stands above the picture's lower edge. */
+  --notebook-width: 26rem;
+  --undo-width: 5rem;
+  --undo-height: 3.5rem;
+  --undo-bottom: 2rem;
+  --above-undo: calc(var(--undo-bottom) + var(--undo-height) + 0.25rem);
+
+  /* On a narrow screen the picture is this tall, and the notebook has the rest. */
+  --narrow-stage-height: 46dvh;
+  --below-stage: calc(100dvh - var(--narrow-stage-height));
 }
 
 /* The jar fills the window, and the notebook scrolls beside it. */
 .page {
   display: grid;
-  grid-template-columns: minmax(0, 1fr) 26rem;
+  grid-template-columns: minmax(0, 1fr) var(--notebook-width);
   background: var(--paper);
 }
 
@@ -90,8 +102,8 @@ dialog.logbook { padding-top: 0; background: var(--paper); scroll-padding-top: 4
 /* Notices stay over the picture, clear of Undo and of the notebook's controls. A tall stack would
    spill downward from the height that the widget gives it. */
 .toasts {
-  --toasts-inset: auto 27rem 5.75rem auto;
-  max-width: calc(100% - 27.5rem);
+  --toasts-inset: auto calc(var(--notebook-width) + 1rem) var(--above-undo) auto;
+  max-width: calc(100% - var(--notebook-width) - 1.5rem);
   max-height: none !important;
 }
 
@@ -116,10 +128,14 @@ dialog.logbook { padding-top: 0; background: var(--paper); scroll-padding-top: 4
 .swatch-snail, .swatch-snails, .swatch-animals { --swatch: #dd8545 }
 
 @media (max-width: 52rem) and (orientation: portrait), (max-width: 40rem) {
-  html { scroll-padding-top: 48dvh }
+  html { scroll-padding-top: calc(var(--narrow-stage-height) + 2dvh) }
   .page { display: block; min-height: 100dvh }
-  .stage { height: 46dvh }
-  .toasts { --toasts-inset: auto 1rem calc(54dvh + 5.75rem) 1rem; width: auto; max-width: none }
+  .stage { height: var(--narrow-stage-height) }
+  .toasts {
+    --toasts-inset: auto 1rem calc(var(--below-stage) + var(--above-undo)) 1rem;
+    width: auto;
+    max-width: none;
+  }
   .notebook { padding-inline: 1rem }
   dialog.logbook { width: 100%; max-width: none; padding-inline: 1rem }
 }
@@ -127,10 +143,12 @@ dialog.logbook { padding-top: 0; background: var(--paper); scroll-padding-top: 4
 /* On a phone that's on its side, the help makes way for Undo, so that the ground stays clear. */
 @media (max-width: 58rem) and (orientation: landscape) {
   .stage { --undo-bottom: 0.4rem }
-  #stage-help { inset-inline: 0.3rem 5.6rem }
+  #stage-help { inset-inline: 0.3rem calc(var(--undo-width) + 0.6rem) }
 }
 
-/* A small phone on its side has no room for a notice above Undo. */
+/* A small phone on its side has no room for a notice above Undo, so it goes beside it. */
 @media (max-width: 40rem) and (orientation: landscape) {
-  .toasts { --toasts-inset: auto 5.75rem calc(54dvh + 0.25rem) 1rem }
+  .toasts {
+    --toasts-inset: auto calc(var(--undo-width) + 0.75rem) calc(var(--below-stage) + 0.25rem) 1rem;
+  }
 }
