@@ -1,5 +1,5 @@
 import test_tabs { BoundingBox, BrowserTab, css, wait }
-import ./helpers { dry_jar, first_visit, phone, return_to, woodland_after }
+import ./helpers { dry_jar, first_visit, fresh_woodland, phone, return_to, woodland_after }
 
 with test_tabs
 
@@ -70,7 +70,7 @@ test "from 320 wide up, with touch or a mouse, each control is whole and notices
 
 test "with touch or a mouse, the card of a crowded patch leaves Undo whole" {
   set_time_limit(240s)
-  tab = return_to(Terrarium(:woodland, 1, Clock.now()), has_touch_screen: each(true, false))
+  tab = fresh_woodland(has_touch_screen: each(true, false))
   tab.press_in(css("canvas"), "down")
   for item in ["moss", "fern", "springtails", "snail"] { tab.click("Put {item} here") }
   expect_to_fit(tab)

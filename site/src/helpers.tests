@@ -3,8 +3,8 @@ import test_tabs { BrowserTab, css, open_blank_tab }
 import time
 import ./rules/climate { Shade, Sill }
 import ./rules/diary { Diary }
+import ./rules/helpers { one_of_each, woodland }
 import ./rules/jar { Jar }
-import ./rules/tending { Item }
 import ./rules/terrarium { Terrarium }
 
 // Painting is most of a test's work, so these tabs get few frames.
@@ -37,9 +37,7 @@ pub fn woodland_after(
   absence: Duration = 0s,
 ) -> Terrarium {
   last_seen = start_of_test() - absence
-  var terrarium = Terrarium(:woodland, 1, last_seen)
-  terrarium.move_to(sill)
-  terrarium.shade(shade)
+  var terrarium = woodland(sill: sill, shade: shade, now: last_seen)
   terrarium.put_lid_on(last_seen)
   terrarium.pass_hours(days * 24)
   terrarium
@@ -48,8 +46,7 @@ pub fn woodland_after(
 // A jar with all four kinds and no water, which was sealed `absence` ago.
 pub fn dry_jar(absence: Duration) -> Terrarium {
   last_seen = start_of_test() - absence
-  var terrarium = Terrarium(:empty, 1, last_seen)
-  for item in [Item.soil, :moss, :fern, :springtails, :snail] { terrarium.tend(:add(item, none)) }
+  var terrarium = one_of_each(now: last_seen)
   terrarium.put_lid_on(last_seen)
   terrarium
 }
@@ -63,11 +60,13 @@ pub fn return_to(terrarium: Terrarium, has_touch_screen: Bool = false) -> Browse
   tab
 }
 
-pub fn fresh_woodland() -> BrowserTab { return_to(Terrarium(:woodland, 1, Clock.now())) }
+pub fn fresh_woodland(has_touch_screen: Bool = false) -> BrowserTab {
+  return_to(woodland(), has_touch_screen: has_touch_screen)
+}
 
 // A fresh woodland on a touch screen of this size.
 pub fn phone(width: Int, height: Int) -> BrowserTab {
-  tab = return_to(Terrarium(:woodland, 1, start_of_test()), has_touch_screen: true)
+  tab = return_to(woodland(now: start_of_test()), has_touch_screen: true)
   tab.resize(width, height)
   tab
 }

@@ -1,10 +1,9 @@
 import ./climate { Shade, Sill }
+import ./helpers { woodland }
 import ./jar { Jar }
 import ./recipes { Recipe }
 import ./tending { Change }
 import ./terrarium { Terrarium }
-
-fn woodland() -> Terrarium { Terrarium(:woodland, 1, Clock.now()) }
 
 // Returns false if there's nothing to undo.
 fn undo(edit terrarium: Terrarium, edit history: History) -> Bool {

@@ -1,23 +1,16 @@
 import codec
 import sha256
 import ./causes { Hardship }
-import ./helpers { ground_of }
+import ./helpers { ground_of, jar_after }
 import ./recipes { Recipe }
 import ./refusal { Refusal }
 import ./tending { Item }
 import ./world { Patch }
 
-fn sealed_for(hours: Int, recipe: Recipe = :woodland) -> Jar {
-  var jar = Jar(recipe.world(), 1)
-  jar.put_lid_on()
-  for _ in 0..hours { jar.pass_hour() }
-  jar
-}
-
-expect [0, 23, 24, 71, 72].map(hours => sealed_for(hours).sealed_days()) == [0, 0, 1, 2, 3]
+expect [0, 23, 24, 71, 72].map(hours => jar_after(hours).sealed_days()) == [0, 0, 1, 2, 3]
 
 test "adding or removing anything resets the count" (item: Item, is_added: Bool) {
-  var jar = sealed_for(48)
+  var jar = jar_after(48)
   jar.tend(if is_added { :add(item, none) } else { :remove(item, none) })
   expect not jar.is_sealed()
   jar.put_lid_on()
@@ -25,7 +18,7 @@ test "adding or removing anything resets the count" (item: Item, is_added: Bool)
 }
 
 test "turning, shading and a refused change all keep the count" {
-  var jar = sealed_for(48, recipe: :bog)
+  var jar = jar_after(48, recipe: :bog)
   jar.turn(-3)
   jar.shade(:linen)
   jar.put_lid_on()
@@ -35,7 +28,7 @@ test "turning, shading and a refused change all keep the count" {
 }
 
 test "lifting the lid changes the air, and nothing else" {
-  var jar = sealed_for(0)
+  var jar = jar_after(0)
   for _ in 0..6 { jar.tend(:add(:water, none)) }
   jar.put_lid_on()
   for _ in 0..72 { jar.pass_hour() }
@@ -46,19 +39,19 @@ test "lifting the lid changes the air, and nothing else" {
 }
 
 test "a saved jar carries on just as it would have" {
-  var restored = json.decode<Jar>(json.encode(sealed_for(30)))
+  var restored = json.decode<Jar>(json.encode(jar_after(30)))
   for _ in 0..30 { restored.pass_hour() }
-  expect restored == sealed_for(60)
+  expect restored == jar_after(60)
 }
 
 test "water can't be smuggled into a sealed jar by editing its save" {
-  saved = json.encode(sealed_for(0))
+  saved = json.encode(jar_after(0))
   expect json.try_decode<Jar>(saved) is not none
   expect json.try_decode<Jar>(saved.replace(`"vapor":300`, `"vapor":301`)) is none
 }
 
 test "a save in which two animals share an id is refused" {
-  saved = json.encode(sealed_for(0))
+  saved = json.encode(jar_after(0))
   expect json.try_decode<Jar>(saved.replace(`"id":1,`, `"id":0,`)) is none
 }
 

@@ -1,30 +1,14 @@
 import json
 import ./census { Census }
 import ./climate { Shade, Sill }
+import ./helpers { finish_run, one_of_each, seal_for, woodland }
 import ./jar { Jar }
 import ./kind { Kind }
 import ./recipes { Recipe }
 import ./refusal { Refusal }
 import ./run { Tally }
-import ./tending { Change, Item }
+import ./tending { Change }
 import ./terrarium { Terrarium }
-
-fn woodland(sill: Sill, shade: Shade) -> Terrarium {
-  var terrarium = Terrarium(:woodland, 1, Clock.now())
-  terrarium.move_to(sill)
-  terrarium.shade(shade)
-  terrarium
-}
-
-fn seal_for(edit terrarium: Terrarium, hours: Int) {
-  terrarium.put_lid_on(Clock.now())
-  terrarium.pass_hours(hours)
-}
-
-fn finish_run(edit terrarium: Terrarium, hours: Int) {
-  seal_for(edit terrarium, hours)
-  terrarium.lift_lid(hours / 24)
-}
 
 fn numbers(logbook: Logbook) -> List<Int> { logbook.runs.map(run => run.number) }
 
@@ -49,7 +33,7 @@ test "the logbook has the eight latest of all that lasted a day, and the first o
 }
 
 test "a run reads the same whether it's watched, hurried or lived during an absence" {
-  var away = woodland(:north, :linen)
+  var away = woodland(sill: :north, shade: :linen)
   start = Clock.now()
   away.put_lid_on(start)
   var watched = copy away, hurried = copy away
@@ -74,8 +58,7 @@ test "a run's losses are those that an hourly count sees, and its days are the r
   spoons: Spoons,
 ) {
   set_time_limit(120s)
-  var terrarium = Terrarium(:empty, seed, Clock.now())
-  for item in [Item.soil, :moss, :fern, :springtails, :snail] { terrarium.tend(:add(item, none)) }
+  var terrarium = one_of_each(seed: seed)
   for _ in 0..spoons { terrarium.tend(:add(:water, none)) }
   terrarium.move_to(sill)
   terrarium.shade(shade)
@@ -95,7 +78,7 @@ test "a run's losses are those that an hourly count sees, and its days are the r
 }
 
 test "a run is filed as it stood, and outlasts a new jar" {
-  var terrarium = woodland(:north, :linen)
+  var terrarium = woodland(sill: :north, shade: :linen)
   seal_for(edit terrarium, 513)
   run = terrarium.run_in_progress() else panic("the lid is on")
   expect run.number == 1 and terrarium.logbook.best() is none
@@ -107,7 +90,7 @@ test "a run is filed as it stood, and outlasts a new jar" {
 
 // The woodland's first run is on North under Linen, and its second on South with no shade.
 fn after_two_runs() -> Terrarium {
-  var terrarium = woodland(:north, :linen)
+  var terrarium = woodland(sill: :north, shade: :linen)
   finish_run(edit terrarium, 513)
   first = copy terrarium.logbook.runs[0]
   terrarium.plant_again(1)
@@ -121,7 +104,7 @@ fn after_two_runs() -> Terrarium {
 }
 
 test "a run that's planted again starts as it did, and ends as it did" {
-  fresh = woodland(:north, :linen)
+  fresh = woodland(sill: :north, shade: :linen)
   var terrarium = copy fresh
   seal_for(edit terrarium, 513)
   first = copy terrarium
@@ -196,14 +179,15 @@ test "nine short runs push out all but the best, and one of 23 hours isn't kept"
 }
 
 test "a save whose births and deaths don't add up is refused" {
-  var terrarium = woodland(:north, :linen)
+  var terrarium = woodland(sill: :north, shade: :linen)
   seal_for(edit terrarium, 513)
   saved = json.encode(terrarium)
   expect json.try_decode<Terrarium>(saved) is not none
   expect json.try_decode<Terrarium>(saved.replace(`"born":7`, `"born":8`)) is none
 }
 
-// The page wrote this before there was a logbook. It's the woodland on North under Linen, after 30 sealed days.
+// The page wrote this before there was a logbook. It's the woodland on North under Linen, after 30
+// sealed days.
 const older_save: [u8] = embed "older_save.json"
 
 test "an older save keeps its record and diary, and its run is logged from then on" {
@@ -224,7 +208,7 @@ test "an older save keeps its record and diary, and its run is logged from then 
 }
 
 test "an older save that still has all four kinds has had them all along" {
-  var terrarium = woodland(:north, :linen)
+  var terrarium = woodland(sill: :north, shade: :linen)
   seal_for(edit terrarium, 10 * 24)
   terrarium = json.decode<Terrarium>(json.encode(terrarium).replace(`"run":`, `"unheard_of":`))
   more_hours = each(0, 20 * 24)

@@ -1,13 +1,5 @@
-import ./climate { Shade, Sill }
+import ./helpers { one_of_each, woodland }
 import ./recipes { Recipe }
-import ./tending { Item }
-
-fn woodland(sill: Sill, shade: Shade) -> Jar {
-  var jar = Jar(Recipe.woodland.world(), 1)
-  jar.move_to(sill)
-  jar.shade(shade)
-  jar
-}
 
 fn run_of(take jar: Jar, hours: Int) -> Run {
   var run = Run(1, jar)
@@ -25,7 +17,7 @@ fn losses_of(run: Run) -> List<Text> {
 }
 
 test "the woodland on North under Linen loses its snails to stale air" {
-  run = run_of(woodland(:north, :linen), 513)
+  run = run_of(woodland(sill: :north, shade: :linen).jar, 513)
   expect run.days == 21 and run.full_days == 21
   expect losses_of(run) == ["snails died of stale air on day 22"]
   expect run.tally(:snail) == Tally { at_start: 2, born: 0, died: [0, 0, 0, 2, 0] }
@@ -33,14 +25,14 @@ test "the woodland on North under Linen loses its snails to stale air" {
 }
 
 test "on South with no shade, it loses them to heat" {
-  run = run_of(woodland(:south, :bare), 2115)
+  run = run_of(woodland(sill: :south, shade: :bare).jar, 2115)
   expect run.days == 88 and run.full_days == 88
   expect losses_of(run) == ["snails died of heat on day 89"]
   expect run.tally(:snail) == Tally { at_start: 2, born: 3, died: [0, 0, 5, 0, 0] }
 }
 
 test "a plant can die of several things" {
-  expect losses_of(run_of(woodland(:north, :linen), 2640)) == [
+  expect losses_of(run_of(woodland(sill: :north, shade: :linen).jar, 2640)) == [
     "snails died of stale air on day 22",
     "springtails died of stale air on day 53",
     "ferns died of darkness and mold on day 107",
@@ -48,9 +40,7 @@ test "a plant can die of several things" {
 }
 
 test "a jar with no water loses everything" {
-  var jar = Jar(Recipe.empty.world(), 1)
-  for item in [Item.soil, :moss, :fern, :springtails, :snail] { jar.tend(:add(item, none)) }
-  run = run_of(jar, 30 * 24)
+  run = run_of(one_of_each().jar, 30 * 24)
   expect losses_of(run) == [
     "springtails died of thirst on day 3",
     "snails died of thirst on day 9",

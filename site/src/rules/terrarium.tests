@@ -1,8 +1,4 @@
-fn sealed(recipe: Recipe = :woodland) -> Terrarium {
-  var terrarium = Terrarium(recipe, 1, Clock.now())
-  terrarium.put_lid_on(Clock.now())
-  terrarium
-}
+import ./helpers { finish_run, seal_for, sealed, woodland }
 
 fn story(terrarium: Terrarium) -> List<Text> {
   terrarium.diary.entries.map(entry => entry.in_words())
@@ -16,7 +12,7 @@ test "parts of an hour add up from one visit to the next" {
 }
 
 test "time spent with the lid off isn't counted as sealed" {
-  var terrarium = Terrarium(:woodland, 1, Clock.now())
+  var terrarium = woodland()
   terrarium.put_lid_on(Clock.now() + 100h)
   expect terrarium.catch_up(Clock.now() + 101h) == 1
 }
@@ -73,7 +69,7 @@ test "a clock that's put right by hand can be a few minutes short" {
 }
 
 // Its clock was put back a day with the lid off, and was next read `wait` later, to put the lid on.
-fn sealed_after(wait: Duration) -> (Terrarium, Moment) {
+fn sealed_while_behind(wait: Duration) -> (Terrarium, Moment) {
   var terrarium = Terrarium(:empty, 1, Clock.now())
   back = Clock.now() - 24h
   _ = terrarium.catch_up(back)
@@ -82,19 +78,19 @@ fn sealed_after(wait: Duration) -> (Terrarium, Moment) {
 }
 
 test "however long the lid was off while the clock was behind, putting it right adds no hour" {
-  (sealed_jar, now) = sealed_after(each(0s, 2h, 23h, 25h, 4800h))
+  (sealed_jar, now) = sealed_while_behind(each(0s, 2h, 23h, 25h, 4800h))
   var terrarium = sealed_jar
   expect [3h, 27h, 75h].map(gap => terrarium.catch_up(now + gap)) == [3, 0, 48]
 }
 
 test "a clock that's seen to be put right with the lid off takes nothing from the next absence" {
-  (sealed_jar, now) = sealed_after(24h + 10s)
+  (sealed_jar, now) = sealed_while_behind(24h + 10s)
   var terrarium = sealed_jar
   expect terrarium.catch_up(now + 72h) == 72
 }
 
 test "one that may have been put right unseen can go back and forth again, and adds no hour" {
-  (sealed_jar, now) = sealed_after(30h)
+  (sealed_jar, now) = sealed_while_behind(30h)
   var terrarium = sealed_jar
   expect [-12h, 0h, 2h].map(gap => terrarium.catch_up(now + gap)) == [0, 0, 2]
 }
@@ -184,11 +180,8 @@ test "the record outlasts an opening and a new jar" {
 }
 
 test "the record stops on the day that a kind dies out" {
-  var terrarium = Terrarium(:woodland, 1, Clock.now())
-  terrarium.move_to(:north)
-  terrarium.shade(:linen)
-  terrarium.put_lid_on(Clock.now())
-  terrarium.pass_hours(40 * 24)
+  var terrarium = woodland(sill: :north, shade: :linen)
+  seal_for(edit terrarium, 40 * 24)
   loss = terrarium.diary.entries.first_where(entry => entry.event is :died_out(_))
     else panic("nothing died out")
   expect loss.in_words() == "The last snail died of stale air."
@@ -197,9 +190,7 @@ test "the record stops on the day that a kind dies out" {
 }
 
 test "the diary has a loss even if the lid comes off before the day is out" {
-  var terrarium = Terrarium(:woodland, 1, Clock.now())
-  terrarium.move_to(:north)
-  terrarium.shade(:linen)
+  var terrarium = woodland(sill: :north, shade: :linen)
   terrarium.put_lid_on(Clock.now())
   while terrarium.jar.world.population(:snail) > 0 { terrarium.pass_hours(1) }
   terrarium.lift_lid(21)
@@ -208,11 +199,9 @@ test "the diary has a loss even if the lid comes off before the day is out" {
 }
 
 test "the diary says nothing of ground that's too dry for the snails" {
-  var terrarium = Terrarium(:woodland, 1, Clock.now())
+  var terrarium = woodland(sill: :north)
   for _ in 0..3 { terrarium.tend(:remove(:water, none)) }
-  terrarium.move_to(:north)
-  terrarium.put_lid_on(Clock.now())
-  terrarium.pass_hours(240)
+  seal_for(edit terrarium, 240)
   expect terrarium.diary.entries.reversed().map(entry => "{entry.day}: {entry.in_words()}") == [
     "9: The last snail died of thirst.",
     "7: 7 days without being opened!",
@@ -227,11 +216,7 @@ test "however often the lid comes off, the diary tells of each season and loss o
   var terrarium = json.decode<Terrarium>(json.encode(dry).replace(`"hour":10`, `"hour":1200`))
 
   stretch = each(4..=72)
-  while terrarium.jar.hour < 1280 {
-    terrarium.put_lid_on(Clock.now())
-    terrarium.pass_hours(stretch)
-    terrarium.lift_lid(stretch / 24)
-  }
+  while terrarium.jar.hour < 1280 { finish_run(edit terrarium, stretch) }
 
   news = terrarium.diary.entries.filter(entry => entry.event is :season(_) | :died_out(_))
   expect news.map(entry => entry.in_words())

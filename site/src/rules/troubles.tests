@@ -1,34 +1,24 @@
-import ./climate { Setting }
+import ./helpers { jar_after }
 import ./recipes { Recipe }
-
-fn jar_after(days: Int, recipe: Recipe = :woodland, setting: Setting = Setting {}) -> Jar {
-  var jar = Jar(recipe.world(), 1)
-  jar.move_to(setting.sill)
-  jar.shade(setting.shade)
-  jar.put_lid_on()
-  for _ in 0..days * 24 { jar.pass_hour() }
-  jar
-}
 
 expect troubles_of(jar_after(0)) == []
 expect troubles_of(jar_after(0, recipe: :empty)) == [:no_plants, :no_animals, :parched]
 expect troubles_of(jar_after(0, recipe: :bog)) == [:waterlogged]
 
 test "a dark jar is warned about before its air goes stale" {
-  dark = Setting { sill: :north, shade: :linen }
-  expect troubles_of(jar_after(0, setting: dark)) == [:gloomy]
-  expect troubles_of(jar_after(15, setting: dark)) == [:stale_air, :gloomy]
+  expect troubles_of(jar_after(0, sill: :north, shade: :linen)) == [:gloomy]
+  expect troubles_of(jar_after(15 * 24, sill: :north, shade: :linen)) == [:stale_air, :gloomy]
 }
 
 test "shade cures scorching, as the advice says" {
-  var jar = jar_after(90, setting: Setting { sill: :south })
+  var jar = jar_after(90 * 24, sill: :south)
   while not troubles_of(jar).has(:overheated) { jar.pass_hour() }
   jar.shade(:linen)
   expect not troubles_of(jar).has(:overheated)
 }
 
 test "turning cures a dry side, as the advice says" {
-  var jar = jar_after(30)
+  var jar = jar_after(30 * 24)
   expect troubles_of(jar) == [:lopsided]
   jar.turn(12)
   for _ in 0..5 * 24 { jar.pass_hour() }

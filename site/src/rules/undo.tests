@@ -1,13 +1,7 @@
+import ./helpers { finish_run, seal_for, woodland }
 import ./step { Step }
 import ./tending { Change, Item }
 import ./terrarium { Terrarium }
-
-fn woodland() -> Terrarium { Terrarium(:woodland, 1, Clock.now()) }
-
-fn seal_for(edit terrarium: Terrarium, hours: Int) {
-  terrarium.put_lid_on(Clock.now())
-  terrarium.pass_hours(hours)
-}
 
 fn expect_refusal(take terrarium: Terrarium, step: Step, refusal: Refusal) {
   before = copy terrarium
@@ -31,8 +25,7 @@ test "a woodland whose snail is put back lasts its 314 days, and loses its last 
 
 test "whatever is added to a grown jar or taken from it, Undo leaves it as it was" {
   var terrarium = woodland()
-  seal_for(edit terrarium, 20 * 24)
-  terrarium.lift_lid(20)
+  finish_run(edit terrarium, 20 * 24)
   grown = copy terrarium
   for item in Item.all {
     for change in [Change.add(item, none), :remove(item, none)] {
@@ -105,8 +98,7 @@ test "a step isn't undone over a later change to the same thing" {
 test "a step isn't undone in another jar, even one that's just like its own" {
   var terrarium = woodland()
   step = terrarium.shade(:lace)
-  seal_for(edit terrarium, 24)
-  terrarium.lift_lid(1)
+  finish_run(edit terrarium, 24)
   if each(true, false) { terrarium.plant_again(1) } else { terrarium.start_over(:woodland, 1) }
   terrarium.shade(:lace)
   expect_refusal(terrarium, step, :changed_since)

@@ -3,6 +3,7 @@ import test_tabs { BrowserTab, css, wait }
 import ../helpers {
   amounts, dry_jar, first_visit, return_to, saved_jar, terrarium_of, woodland_after,
 }
+import ../rules/helpers as rules { finish_run, seal_for }
 import ../rules/terrarium { Terrarium }
 
 with test_tabs
@@ -159,27 +160,19 @@ test "a yes to planting again doesn't replace a jar that another tab has since s
 
 test "the best comes after the eight latest, and a run that has just gone can't be planted" {
   var terrarium = after_one_run()
-  for _ in 0..8 { terrarium = after_another_day(terrarium) }
+  for _ in 0..8 { finish_run(edit terrarium, 24) }
   tab = reading(terrarium)
   tab.click("Plant it again: run 2")
-  terrarium = after_another_day(terrarium)
+  finish_run(edit terrarium, 24)
   tab.store(:local, "terrarium", json.encode(terrarium))
   tab.click("Plant it")
   expect tab.is_visible("That run is no longer in the logbook.") and saved_jar(tab) == terrarium.jar
   expect headings(tab) == [10, 9, 8, 7, 6, 5, 4, 3].map(number => "Run {number}") + ["Run 1 Best"]
 }
 
-fn after_another_day(take terrarium: Terrarium) -> Terrarium {
-  terrarium.put_lid_on(Clock.now())
-  terrarium.pass_hours(24)
-  terrarium.lift_lid(1)
-  terrarium
-}
-
 test "the logbook fits a small phone" {
   var terrarium = after_one_run()
-  terrarium.put_lid_on(Clock.now())
-  terrarium.pass_hours(100 * 24)
+  seal_for(edit terrarium, 100 * 24)
   tab = reading(terrarium)
   tab.resize(320, 568)
   wait(1s)
