@@ -1,5 +1,5 @@
 import json
-import test_tabs { BrowserTab, css, open_blank_tab }
+import test_tabs { BrowserTab, css, open_blank_tab, wait }
 import time
 import ./rules/climate { Shade, Sill }
 import ./rules/diary { Diary }
@@ -76,3 +76,11 @@ pub fn saved_jar(tab: BrowserTab) -> Jar {
 }
 
 pub fn days_shown(tab: BrowserTab) -> Text { tab.texts(css(".count strong")).join(" ") }
+
+// At this size the picture is drawn to scale, with the middle of the jar's base at (400, 637). The
+// woodland's ground is 90 above that.
+pub fn to_scale(tab: BrowserTab) -> BrowserTab {
+  tab.resize(1216, 770)
+  wait(1s)
+  tab
+}

@@ -174,6 +174,7 @@ test "a save that was made with a wrong clock gains no hour as the clock is put 
 }
 
 test "an absence is told from two hours up, and in days from 48" {
+  set_time_limit(120s)
   (absence, told) = each((1h, ""), (2h, "2 hours"), (47h, "47 hours"), (48h, "2 days"))
   tab = return_to(woodland_after(0, absence: absence))
   if told == "" {

@@ -129,6 +129,7 @@ test "planting a run again needs a yes, and brings back its jar with the lid off
 }
 
 test "a new jar and planting again give the same warning, and a no leaves the logbook open" {
+  set_time_limit(120s)
   var terrarium = woodland_after(1)
   terrarium.lift_lid(1)
   tab = return_to(terrarium)

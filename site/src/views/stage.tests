@@ -1,6 +1,7 @@
 import test_tabs { BrowserTab, TestColor, css, wait }
 import ../helpers {
-  amounts, phone, days_shown, first_visit, return_to, saved_jar, terrarium_of, woodland_after,
+  amounts, phone, days_shown, first_visit, return_to, saved_jar, terrarium_of, to_scale,
+  woodland_after,
 }
 import ../paint/space { lid_lift, mouth_y, place_of }
 import ../rules/jar { Jar }
@@ -11,33 +12,26 @@ with test_tabs
 
 const picture = css("canvas")
 
-// At this size the picture is drawn to scale, with the middle of the jar's base at (400, 637). The
-// woodland's ground is 90 above that.
-fn to_scale(tab: BrowserTab) -> BrowserTab {
-  tab.resize(1216, 770)
-  wait(1s)
-  tab
-}
-
-fn tap(tab: BrowserTab, x: F64, y: F64) {
+// These two press the canvas at a pixel, one with the mouse and the other with a finger.
+fn click_pixel(tab: BrowserTab, x: F64, y: F64) {
   tab.point_at(picture, x, y)
   tab.pointer_down()
   tab.pointer_up()
 }
 
-fn tap_with_finger(tab: BrowserTab, x: F64, y: F64) {
+fn tap_pixel(tab: BrowserTab, x: F64, y: F64) {
   tab.finger_down(picture, x, y)
   tab.finger_up()
 }
 
-// `point` is in the picture's own coordinates. Without the wait, the presses before and after this
-// would be taken for a double press.
-fn tap_on(tab: BrowserTab, point: Point) {
+// A finger's tap on a point of the scene, whichever pixel it's drawn at on this screen. Without the
+// wait, the presses before and after this would be taken for a double press.
+fn tap_in_scene(tab: BrowserTab, point: Point) {
   wait(600ms)
   box = tab.bounding_box(picture)
   camera = Camera { width: box.width, height: box.height }
   pixel = camera.origin() + point * camera.scale()
-  tap_with_finger(tab, pixel.x, pixel.y)
+  tap_pixel(tab, pixel.x, pixel.y)
 }
 
 fn brightness(color: TestColor) -> Int { color.r + color.g + color.b }
@@ -92,7 +86,7 @@ test "a touch that's interrupted does nothing more" {
 test "a finger's tap opens a patch's card, and choosing from it takes another" {
   set_time_limit(120s)
   tab = phone(640, 360)
-  tap_with_finger(tab, 337.0, 123.0)
+  tap_pixel(tab, 337.0, 123.0)
   expect amounts(tab) == "2 2 66% 24 3 18 2" and tab.is_disabled("Undo")
   expect tab.has_text(css("aside"), "6 contented springtails")
   tab.tap("Take springtails from here")
@@ -103,7 +97,7 @@ test "a finger's tap adds no springtails" {
   set_time_limit(120s)
   (width, height, x, y) = each((640, 360, 320.0, 112.0), (568, 320, 284.0, 105.0))
   tab = phone(width, height)
-  tap_with_finger(tab, x, y)
+  tap_pixel(tab, x, y)
   expect amounts(tab) == "2 2 66% 24 3 18 2" and tab.count(css("aside")) == 1
 }
 
@@ -113,7 +107,7 @@ test "at any size, no tap on the ground presses what it brings up" {
   tab = phone(width, height)
   before = saved_jar(tab)
   for spot in [0, 8, 11, 14, 17, 37, 40, 43, 46, 49, 52, 55, 58] {
-    tap_on(tab, Level { y: ground_y(before.world), turn: 0.0 }.project(place_of(spot)))
+    tap_in_scene(tab, Level { y: ground_y(before.world), turn: 0.0 }.project(place_of(spot)))
     expect saved_jar(tab) == before and tab.count(css("aside")) == 1
     tab.tap("Close")
   }
@@ -123,9 +117,9 @@ test "at any size, a tap on the lid puts it on, and the next asks and leaves the
   set_time_limit(240s)
   (width, height) = each((320, 454), (568, 320), (640, 280), (844, 390))
   tab = phone(width, height)
-  tap_on(tab, Point { x: 0.0, y: mouth_y - lid_lift })
+  tap_in_scene(tab, Point { x: 0.0, y: mouth_y - lid_lift })
   for x in [-150.0, 0.0, 150.0] {
-    tap_on(tab, Point { x, y: mouth_y + 50.0 })
+    tap_in_scene(tab, Point { x, y: mouth_y + 50.0 })
     expect saved_jar(tab).is_sealed() and tab.is_visible("Lift the lid?")
     tab.tap("Leave it on")
   }
@@ -167,7 +161,7 @@ test "wherever and whenever another finger is down, a touch neither turns nor ta
       if is_drag { tab.finger_move(picture, 147.0, 218.0) }
       tab.finger_up()
       if not does_other_lift {
-        tap_with_finger(tab, 187.0, 218.0)
+        tap_pixel(tab, 187.0, 218.0)
         tab.finger_up(finger: 2)
       }
 
@@ -175,7 +169,7 @@ test "wherever and whenever another finger is down, a touch neither turns nor ta
     }
   }
 
-  tap_with_finger(tab, 187.0, 218.0)
+  tap_pixel(tab, 187.0, 218.0)
   expect tab.count(css("aside")) == 1
 }
 
@@ -201,7 +195,7 @@ test "moss is planted, and drawn, where a turned jar was tapped" {
   tab = showing(World { gravel: 2, soil: 2 })
   for _ in 0..2 { tab.click("Turn left") }
   wait(2s)
-  tap(tab, 488.0, 547.0)
+  click_pixel(tab, 488.0, 547.0)
   expect tab.is_visible("Dry ground, 0%") and tab.is_visible("Nothing is here.")
   for _ in 0..10 { tab.click("Add water") }
   tab.click("Put moss here")
@@ -244,7 +238,7 @@ test "the glass mists up on the side that has the beads" {
 
 test "a sealed jar's patch can be looked at, but not changed" {
   tab = to_scale(first_visit())
-  tap(tab, 400.0, 547.0)
+  click_pixel(tab, 400.0, 547.0)
   expect tab.is_visible("Put snail here")
   tab.click("Put the lid on")
   expect tab.is_visible("Moist ground, 66%") and not tab.is_visible("Put snail here")
@@ -254,8 +248,8 @@ test "a sealed jar's patch can be looked at, but not changed" {
 
 test "tapping the lid puts it on, and tapping it again only asks" {
   tab = to_scale(first_visit())
-  tap(tab, 400.0, 100.0)
-  tap(tab, 400.0, 160.0)
+  click_pixel(tab, 400.0, 100.0)
+  click_pixel(tab, 400.0, 160.0)
   tab.click("Leave it on")
   expect saved_jar(tab).is_sealed()
 }

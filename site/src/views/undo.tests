@@ -1,7 +1,7 @@
 import json
 import test_tabs { BrowserTab, becomes_true, css, wait }
 import ../helpers {
-  amounts, days_shown, first_visit, fresh_woodland, return_to, saved_jar, woodland_after,
+  amounts, days_shown, first_visit, fresh_woodland, return_to, saved_jar, to_scale, woodland_after,
 }
 import ../rules/climate { Setting }
 import ../rules/jar { Jar }
@@ -113,9 +113,8 @@ test "a step that's refused, or that changes nothing, doesn't count" {
   expect is_fresh(tab) and has_nothing_to_undo(tab)
 }
 
-// At this size the picture is drawn to scale, and a pane is about 54 wide.
+// Drags across the ground of a picture that's `to_scale`, where a pane is about 54 wide.
 fn drag_through(tab: BrowserTab, stops: [F64]) {
-  tab.resize(1216, 770)
   tab.point_at(css("canvas"), 480.0, 547.0)
   tab.pointer_down()
   for x in stops { tab.point_at(css("canvas"), x, 547.0) }
@@ -124,7 +123,7 @@ fn drag_through(tab: BrowserTab, stops: [F64]) {
 
 test "one whole drag is one turn, and so is each arrow key" {
   set_time_limit(120s)
-  tab = fresh_woodland()
+  tab = to_scale(fresh_woodland())
   drag_through(tab, [420.0, 370.0, 317.0])
   for _ in 0..2 { tab.press_in(css("canvas"), "left") }
   for turn in [5, 4, 3] {
@@ -137,7 +136,7 @@ test "one whole drag is one turn, and so is each arrow key" {
 
 test "two drags are two turns, and one that ends where it began is none" {
   set_time_limit(120s)
-  tab = fresh_woodland()
+  tab = to_scale(fresh_woodland())
   drag_through(tab, [420.0, 370.0])
   drag_through(tab, [420.0])
   drag_through(tab, [370.0, 480.0])
