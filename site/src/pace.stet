@@ -31,7 +31,9 @@ pub fn end_time_lapse() { @is_time_lapse = false }
 
 // Time is hurried along only while someone can see it.
 task hurry_time {
-  run while keeper.jar.is_sealed() and @chosen != :real_time and not questions.ask_to_lift_lid.running
+  run while keeper.jar.is_sealed()
+    and @chosen != :real_time
+    and not questions.ask_to_lift_lid.running
   restart on @chosen
 
   var due = Clock.monotonic()
