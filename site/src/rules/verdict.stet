@@ -22,6 +22,11 @@ pub fn verdict_on(jar: Jar) -> Verdict {
     if are_all_moldy(plant, jar.world) { gives_a_warning }
   }
 
+  // What it tells is the most urgent finding.
+  spec told = remark_on(most_urgent(jar))
+  claim result.advice == told.advice
+  claim if told.has_heading { result.heading == told.title } else { result.heading is none }
+
   finding = most_urgent(jar)
   Remark { title, advice, has_heading } = remark_on(finding)
   Verdict {
