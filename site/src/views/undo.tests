@@ -148,6 +148,25 @@ test "two drags are two turns, and one that ends where it began is none" {
   expect is_fresh(tab) and has_nothing_to_undo(tab)
 }
 
+test "a key splits a drag in two, an interrupted drag is one turn, and a reload leaves no steps" {
+  set_time_limit(120s)
+  tab = to_scale(fresh_woodland())
+  tab.click("Lace")
+  tab.finger_down(css("canvas"), 480.0, 547.0)
+  tab.finger_move(css("canvas"), 420.0, 547.0)
+  tab.press_in(css("canvas"), "left")
+  tab.finger_move(css("canvas"), 317.0, 547.0)
+  tab.cancel_touch()
+  for turn in [4, 2, 1] {
+    expect saved_jar(tab).setting.turn == turn
+    tab.click("Undo: turn")
+  }
+
+  expect tab.name_of(button) == "Undo: change shade"
+  tab.reload()
+  expect has_nothing_to_undo(tab)
+}
+
 test "a turn and a shade are undone with the lid still on" {
   tab = fresh_woodland()
   for control in ["Put the lid on", "Real time", "Linen", "Half turn"] { tab.click(control) }
