@@ -1,5 +1,8 @@
 import test_tabs { BoundingBox, BrowserTab, css, wait }
-import ./helpers { dry_jar, first_visit, fresh_woodland, phone, return_to, woodland_after }
+import ./helpers {
+  amounts, days_shown, dry_jar, first_visit, fresh_woodland, phone, return_to, verdict,
+  woodland_after,
+}
 
 with test_tabs
 
@@ -7,6 +10,26 @@ test "a first visit shows a planted jar with its lid off" {
   tab = first_visit()
   expect tab.name_of(css("canvas"))
     == "An open jar with 24 cushions of moss, 3 ferns, 18 springtails, 2 snails"
+}
+
+test "the README's first jar goes as it's shown" {
+  set_time_limit(240s)
+  tab = return_to(Terrarium(:woodland, each(u32(0), u32(2027), u32.max_value()), Clock.now()))
+  expect verdict(tab) == "This looks promising. Time stands still until the lid is on."
+  for _ in 0..3 { tab.click("Remove water") }
+  expect amounts(tab) == "2 2 48% 24 3 18 2"
+  expect verdict(tab)
+    == "The ground is too dry for the snails. Turn the dry side under the drips, or add more water."
+  for _ in 0..3 { tab.click("Undo: remove water") }
+  expect amounts(tab) == "2 2 66% 24 3 18 2"
+  tab.click("Put the lid on")
+  expect verdict(tab) == "Nothing needs doing. Come back whenever you like. Life goes on."
+  wait(24.5s)
+  expect days_shown(tab) == "1" and tab.is_visible("day sealed")
+  for control in ["Real time", "Lift the lid"] { tab.click(control) }
+  expect tab.has_text(css("dialog"), "the count of 1 sealed day goes back to zero")
+  for control in ["Lift it", "Logbook"] { tab.click(control) }
+  expect tab.texts(css("#run-1 .lasted")) == ["1 sealed day. All four kinds lasted 1 day."]
 }
 
 test "every screen fits a small phone" {

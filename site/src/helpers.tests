@@ -77,6 +77,8 @@ pub fn saved_jar(tab: BrowserTab) -> Jar {
 
 pub fn hours_sealed(tab: BrowserTab) -> Int? { saved_jar(tab).seal.map(seal => Int(seal.hours)) }
 
+pub fn verdict(tab: BrowserTab) -> Text { tab.texts(css(".verdict")).join("") }
+
 pub fn days_shown(tab: BrowserTab) -> Text { tab.texts(css(".count strong")).join(" ") }
 
 // At this size the picture is drawn to scale, with the middle of the jar's base at (400, 637). The

@@ -119,3 +119,17 @@ test "a kind that's missing isn't warned of, and the others still are" {
   for spot in 0..2 { world.patches[spot].water = 449 }
   expect title_of(Jar(world, 1)) == "The ground is too dry for the springtails"
 }
+
+// The README's first jar relies on this.
+test "whatever its seed, the woodland is clear for two days, and too dry for snails at 48%" (
+  seed: u32,
+) {
+  var jar = Jar(Recipe.woodland.world(), seed), dry = copy jar
+  for _ in 0..3 { dry.tend(:remove(:water, none)) }
+  expect title_of(dry) == dry_snails and most_urgent(jar) == :all_clear_open
+  jar.put_lid_on()
+  for _ in 0..48 {
+    expect most_urgent(jar) == :all_clear_sealed
+    jar.pass_hour()
+  }
+}

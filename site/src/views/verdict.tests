@@ -1,11 +1,11 @@
-import test_tabs { BrowserTab, css }
-import ../helpers { amounts, first_visit, fresh_woodland, return_to, terrarium_of, woodland_after }
+import test_tabs { css }
+import ../helpers {
+  amounts, first_visit, fresh_woodland, return_to, terrarium_of, verdict, woodland_after,
+}
 import ../rules/jar { Jar }
 import ../rules/recipes { Recipe }
 
 with test_tabs
-
-fn verdict(tab: BrowserTab) -> Text { tab.texts(css(".verdict")).join("") }
 
 test "a jar with all four kinds and no trouble is said to be well" {
   tab = first_visit()
